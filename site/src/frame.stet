@@ -1,0 +1,114 @@
+// The rules for laying beams: which words may go where, and what they take from the pile.
+import ./grid { Line, Square }
+import ./words
+
+pub data Beam { word: Text, line: Line } where word.size == line.size
+
+// The letter that the beam has in a square, or none if it doesn't pass through there.
+pub fn Beam.letter_at(self, square: Square) -> u8? { @word[try @line.index_of(square)] }
+
+pub type Refusal = not_a_word | clash(Square) | already_there | short_of(letter: u8)
+
+pub type Frame { pub readonly pile: Text, pub readonly beams: List<Beam> }
+  claim every beam in @beams { words.all.has(beam.word) }
+  // Beams that pass through the same square have the same letter there.
+  claim every a in @beams {
+    every b in @beams { agree(a, b) }
+  }
+  // Each square that's filled has taken a letter of its own from the pile.
+  claim every letter: u8 { squares_with(@beams, letter) <= supply(@pile, letter) }
+
+spec fn agree(a: Beam, b: Beam) -> Bool {
+  every square in grid.squares {
+    if a.line.covers(square) and b.line.covers(square) {
+      a.letter_at(square) == b.letter_at(square)
+    }
+  }
+}
+
+pub fn Frame.new(pile: Str) -> Frame { Frame { pile, beams: [] } }
+
+pub fn Frame.lay(edit self, beam: Beam) fails Refusal {
+  claim @pile == old @pile
+  claim if fails { @beams == old @beams } else { @beams == old @beams + [beam] }
+
+  if grid.squares.first_where(square => clashes(@beams, beam, square)) is some(square) {
+    fail Refusal.clash(square)
+  }
+
+  if not words.is_listed(beam.word) { fail Refusal.not_a_word }
+  if @has_beam_along(beam.line) { fail Refusal.already_there }
+
+  beams = @beams + [beam]
+  if beam.word.bytes.first_where(it => squares_with(beams, it) > supply(@pile, it))
+      is some(letter) {
+    fail Refusal.short_of(letter)
+  }
+
+  prove every letter: u8 {
+    if not beam.word.bytes.has(letter) {
+      squares_with(beams, letter) <= squares_with(@beams, letter)
+    }
+  } by {
+    shown_no_more(beams, @beams, letter)
+  }
+
+  @beams = beams
+}
+
+// The beam's letters go back to the pile, apart from those that another beam shares.
+pub fn Frame.take_down(edit self, beam: Beam) {
+  claim @pile == old @pile
+  claim @beams == (old @beams).filter(other => other != beam)
+
+  beams = @beams.filter(other => other != beam)
+  prove every letter: u8 { squares_with(beams, letter) <= squares_with(@beams, letter) } by {
+    shown_no_more(beams, @beams, letter)
+  }
+
+  @beams = beams
+}
+
+pub fn Frame.letter_at(self, square: Square) -> u8? {
+  @beams.first_where(beam => beam.line.covers(square))?.letter_at(square)
+}
+
+pub fn Frame.covers(self, square: Square) -> Bool { @beams.any(beam => beam.line.covers(square)) }
+
+// Whether one beam already covers the whole of a line, so that another there would add nothing.
+pub fn Frame.has_beam_along(self, line: Line) -> Bool {
+  @beams.any(beam => beam.line.covers(line.start) and beam.line.covers(line.end()))
+}
+
+pub fn Frame.letters_used(self) -> Int { grid.squares.count(square => @covers(square)) }
+
+// How many of a letter are still in the pile.
+pub fn Frame.left(self, letter: u8) -> Int {
+  claim result >= 0
+
+  supply(@pile, letter) - squares_with(@beams, letter)
+}
+
+fn clashes(beams: [Beam], beam: Beam, square: Square) -> Bool {
+  letter = beam.letter_at(square) else return false
+  beams.any(other => other.letter_at(square) is some(theirs) and theirs != letter)
+}
+
+fn squares_with(beams: [Beam], letter: u8) -> Int {
+  grid.squares.count(square => shows(beams, square, letter))
+}
+
+fn shows(beams: [Beam], square: Square, letter: u8) -> Bool {
+  beams.any(beam => beam.letter_at(square) == letter)
+}
+
+fn supply(pile: Str, letter: u8) -> Int { pile.bytes.count(other => other == letter) }
+
+// If a letter shows in no new square, then no more squares have it.
+proof fn shown_no_more(now: [Beam], before: [Beam], letter: u8) {
+  require every square in grid.squares {
+    if shows(now, square, letter) { shows(before, square, letter) }
+  }
+
+  claim squares_with(now, letter) <= squares_with(before, letter)
+}

@@ -1,0 +1,16 @@
+import ./frame { Beam }
+import ./grid { Line, Square }
+
+pub fn square(name: Str) -> Square { grid.squares_named(name)[0] }
+
+// A line from its two ends, as in "A1 C3".
+pub fn line(ends: Str) -> Line {
+  [a, b] = grid.squares_named(ends) else panic("a line has two ends")
+  grid.line_between(a, b) else panic("those ends aren't in line")
+}
+
+// A beam from its word and its ends, as in "OAK A1 C3".
+pub fn beam(text: Str) -> Beam {
+  (word, some(ends)) = text.trim().cut(' ') else panic("a beam has a word and two ends")
+  Beam { word, line: line(ends) }
+}
