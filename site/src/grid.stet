@@ -55,7 +55,12 @@ pub fn Line.square(self, index: Int) -> Square {
 }
 
 pub fn Line.end(self) -> Square { @square(@size - 1) }
-pub fn Line.squares(self) -> List<Square> { List.filled_by(@size, index => @square(index)) }
+
+pub fn Line.squares(self) -> List<Square> {
+  claim every square: Square { result.has(square) == @covers(square) }
+
+  List.filled_by(@size, index => @square(index))
+}
 
 // How far along the line a square is, or none if the line misses it.
 pub fn Line.index_of(self, square: Square) -> Int? {

@@ -14,3 +14,6 @@ pub fn beam(text: Str) -> Beam {
   (word, some(ends)) = text.trim().cut(' ') else panic("a beam has a word and two ends")
   Beam { word, line: line(ends) }
 }
+
+// Several beams, with commas between them.
+pub fn beams(text: Str) -> List<Beam> { text.split(',').list().map(part => beam(part)) }
