@@ -17,3 +17,8 @@ pub fn beam(text: Str) -> Beam {
 
 // Several beams, with commas between them.
 pub fn beams(text: Str) -> List<Beam> { text.split(',').list().map(part => beam(part)) }
+
+// Beams whose letters are all alike, for tests of shape alone. They're given as "A1 C3, C3 E1".
+pub fn timbers(text: Str) -> List<Beam> { text.split(',').list().map(ends => timber(line(ends))) }
+
+pub fn timber(along: Line) -> Beam { Beam { word: "A".repeat(along.size), line: along } }

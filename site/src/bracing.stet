@@ -1,0 +1,90 @@
+// The exact test of whether a frame is braced, which means that it can't even begin to move.
+//
+// A beam's motion at an instant has three rates: it slides across, it slides down and it turns. So
+// a frame's motion is a list with three numbers for each beam, and each peg is two equations.
+import ./equations { combine, total }
+import ./grid { Square }
+import ./pegs { Peg }
+
+// How fast a beam moves across and down, where it passes through a square.
+spec fn velocity(rates: [Int], beam: Int, square: Square) -> (Int, Int) {
+  require 0 <= beam, 3 * beam + 3 <= rates.size
+
+  turn = rates[3 * beam + 2]
+  (rates[3 * beam] - turn * square.y, rates[3 * beam + 1] + turn * square.x)
+}
+
+// The two things that a peg joins move together there. A stone doesn't move at all.
+spec fn keeps(rates: [Int], peg: Peg, beam_count: Int) -> Bool {
+  rates.size == 3 * beam_count and is_among(peg, beam_count) and match peg.other {
+    some(other) => velocity(rates, peg.beam, peg.square) == velocity(rates, other, peg.square)
+    none => velocity(rates, peg.beam, peg.square) == (0, 0)
+  }
+}
+
+pub fn is_among(peg: Peg, beam_count: Int) -> Bool {
+  0 <= peg.beam < beam_count and 0 <= (peg.other else 0) < beam_count
+}
+
+pub fn is_braced(beam_count: Size, joints: [Peg]) -> Bool {
+  require every peg in joints { is_among(peg, beam_count) }
+
+  // The only way for a braced frame to keep all of its pegs is to stay still.
+  claim every rates: List<Int> {
+    if result
+        and rates.size == 3 * beam_count
+        and every peg in joints { keeps(rates, peg, beam_count) } {
+      every rate in rates { rate == 0 }
+    }
+  }
+
+  equations.force_zero(joints.flat_map(peg => equations_of(peg, beam_count)), 3 * beam_count)
+}
+
+fn equations_of(peg: Peg, beam_count: Size) -> List<List<Int>> {
+  require is_among(peg, beam_count)
+  claim every row in result { row.size == 3 * beam_count }
+  claim every rates: List<Int> {
+    if keeps(rates, peg, beam_count) { equations.solves(rates, result, 3 * beam_count) }
+  }
+
+  width = 3 * beam_count
+  across = row_for(peg.beam, 1, 0, -peg.square.y, width)
+  down = row_for(peg.beam, 0, 1, peg.square.x, width)
+  other = peg.other else return [across, down]
+  [
+    combine(across, 1, row_for(other, 1, 0, -peg.square.y, width), -1, width),
+    combine(down, 1, row_for(other, 0, 1, peg.square.x, width), -1, width),
+  ]
+}
+
+// A row that weighs one beam's three rates, and ignores every other beam.
+fn row_for(beam: Int, across: Int, down: Int, turn: Int, width: Size) -> List<Int> {
+  require 0 <= beam, 3 * beam + 3 <= width
+  claim result.size == width
+  claim every rates: List<Int> {
+    if rates.size == width {
+      total(result, rates, width)
+        == across * rates[3 * beam] + down * rates[3 * beam + 1] + turn * rates[3 * beam + 2]
+    }
+  } by {
+    total_of_three(result, rates, 3 * beam, width)
+  }
+
+  var row = List.filled(width, 0)
+  row[3 * beam] = across
+  row[3 * beam + 1] = down
+  row[3 * beam + 2] = turn
+  row
+}
+
+proof fn total_of_three(row: [Int], rates: [Int], first: Int, width: Int) {
+  require 0 <= first, first + 3 <= row.size, 0 <= width <= row.size, rates.size == row.size
+  require every i in 0..row.size { first <= i < first + 3 or row[i] == 0 }
+  claim total(row, rates, width)
+    == (if width > first { row[first] * rates[first] } else { 0 })
+      + (if width > first + 1 { row[first + 1] * rates[first + 1] } else { 0 })
+      + (if width > first + 2 { row[first + 2] * rates[first + 2] } else { 0 })
+
+  if width > 0 { total_of_three(row, rates, first, width - 1) }
+}
