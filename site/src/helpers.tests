@@ -1,5 +1,6 @@
 import ./frame { Beam }
 import ./grid { Line, Square }
+import ./pose { Linkage }
 
 pub fn square(name: Str) -> Square { grid.squares_named(name)[0] }
 
@@ -22,3 +23,7 @@ pub fn beams(text: Str) -> List<Beam> { text.split(',').list().map(part => beam(
 pub fn timbers(text: Str) -> List<Beam> { text.split(',').list().map(ends => timber(line(ends))) }
 
 pub fn timber(along: Line) -> Beam { Beam { word: "A".repeat(along.size), line: along } }
+
+pub fn linkage(shape: Str, stones: Str) -> Linkage {
+  Linkage.of(timbers(shape), grid.squares_named(stones))
+}
