@@ -1,3 +1,4 @@
+import random
 import ./frame { Beam }
 import ./grid { Line, Square }
 import ./pose { Linkage }
@@ -26,4 +27,33 @@ pub fn timber(along: Line) -> Beam { Beam { word: "A".repeat(along.size), line: 
 
 pub fn linkage(shape: Str, stones: Str) -> Linkage {
   Linkage.of(timbers(shape), grid.squares_named(stones))
+}
+
+// A frame that grows from its stones, with each beam starting from something that's already there.
+pub fn random_frame(seed: Int) -> (List<Line>, List<Square>) {
+  var dice = random.new(u64(seed))
+  stones = grid.squares_named(["B1 F1 J1", "B1 H1", "B1 F2 J3", "C1 E1 G1 I1"][seed % 4])
+  count = 4 + dice.below(8)
+  var lines = List<Line>(), reached = copy stones
+  while lines.size < count {
+    from = reached[dice.below(reached.size)]
+    is_closing = lines.size >= count / 2 and dice.below(200) > 0
+    to = if is_closing { reached[dice.below(reached.size)] } else { grid.squares[dice.below(88)] }
+    line = grid.line_between(from, to) else continue
+    if line.size < 3 or line.size > 7 or lines.any(it => it.covers(from) and it.covers(to)) {
+      continue
+    }
+
+    reached.append(line.squares())
+    lines.push(line)
+  }
+
+  (without_danglers(lines, stones), stones)
+}
+
+// A beam with only one peg makes the verdict too easy.
+fn without_danglers(lines: [Line], stones: [Square]) -> List<Line> {
+  pegged = grid.squares.filter(it => stones.has(it) or lines.count(line => line.covers(it)) > 1)
+  held = lines.filter(line => pegged.count(it => line.covers(it)) > 1)
+  if held.size == lines.size { held } else { without_danglers(held, stones) }
 }

@@ -1,0 +1,56 @@
+// Looks for a way in which a frame can move, by leaning on each of its beams in turn.
+//
+// Any motion turns some beam, unless a part is pegged to no stone at all, and that can turn too.
+import math { pi }
+import random
+import ./motion { Motion, longest_step }
+import ./pose { Linkage, Placement, Point, Pose }
+import ./settle { settle }
+
+// A beam has to give by this many radians. One in a taut frame gives a hair, within the slack that
+// pegs have for rounding, and that mustn't count.
+const full_lean = 0.15
+const steps = 30
+
+// Some frames only give if another part gets out of the way at the same moment, and it could go
+// either way. So each lean is tried a few times, with a different shake to break the tie.
+const shakes = 3
+
+pub fn find(linkage: Linkage) -> Motion? {
+  claim if result is some(motion) { identical(motion.linkage, linkage) }
+
+  for shake in 0..=shakes {
+    for beam in 0..linkage.lines.size {
+      for turn in [full_lean, -full_lean] {
+        if lean_on(linkage, beam, turn, shake) is some(motion) { return motion }
+      }
+    }
+  }
+
+  none
+}
+
+// Turns one beam a little at a time, and lets the rest of the frame follow.
+fn lean_on(linkage: Linkage, beam: Int, turn: F64, shake: Int) -> Motion? {
+  claim if result is some(motion) { identical(motion.linkage, linkage) }
+
+  var poses: List<Pose> = [linkage.as_laid()]
+  for step in 1..=steps {
+    guess = if step == 1 and shake > 0 { shaken(linkage, shake) } else { poses[step - 1] }
+    eased = (F64(step) / F64(steps) * pi / 2.0).sin()
+    pose = try settle(linkage, guess, :turned(beam, turn * eased))
+    if linkage.most_travel(poses[step - 1], pose) > longest_step { return none }
+    poses.push(pose)
+  }
+
+  Motion.checked(linkage, poses)
+}
+
+// The seed is fixed, so that a frame always gets the same verdict.
+fn shaken(linkage: Linkage, seed: Int) -> Pose {
+  var dice = random.new(u64(seed))
+  List.filled_by(linkage.lines.size, _ => Placement {
+    shift: Point { x: dice.float() - 0.5, y: dice.float() - 0.5 } * 0.05,
+    turn: (dice.float() - 0.5) * 0.05,
+  })
+}

@@ -1,0 +1,97 @@
+import ./grid { Line, Square }
+import ./helpers { random_frame }
+
+fn name_of(verdict: Verdict) -> Text {
+  match verdict {
+    :braced => "braced"
+    :taut => "taut"
+    :loose(_) => "loose"
+  }
+}
+
+fn verdict_on(shape: Str, stones: Str) -> Text { name_of(judge(helpers.linkage(shape, stones))) }
+
+test "a triangle stands, and a rectangle doesn't" {
+  expect verdict_on("A1 C3, C3 E1", "A1 E1") == "braced"
+  expect verdict_on("A1 A5, A5 E5, E5 E1", "A1 E1") == "loose"
+}
+
+test "one beam that hangs or floats fails a frame that's otherwise braced" {
+  expect verdict_on("A1 E5, E5 I1, {each("E5 E3", "A8 C8")}", "A1 I1") == "loose"
+}
+
+// Counting beams and pegs would say that these can't move.
+test "parallel beams of one length fold together, however many there are" {
+  expect verdict_on("A1 A5, C1 C5, E1 E5, A5 E5", "A1 C1 E1") == "loose"
+  expect verdict_on("A1 A5, C1 C5, E1 E5, A5 E5, A3 E3, A2 E2", "A1 C1 E1") == "loose"
+  expect verdict_on("A1 D4, C1 F4, E1 H4, D4 H4", "A1 C1 E1") == "loose"
+}
+
+// Velocities alone would say that these can.
+test "a frame that can only begin to move stands" {
+  // These are two beams in a line, and then three.
+  expect verdict_on("A3 C3, C3 E3", "A3 E3") == "taut"
+  expect verdict_on("A3 D3, D3 G3, G3 K3", "A3 K3") == "taut"
+
+  // The middle post is shorter, so it would have to drop faster than the others.
+  expect verdict_on("A1 A7, C2 C7, E1 E7, A7 E7", "A1 C2 E1") == "taut"
+
+  // Three struts point at the same place.
+  expect verdict_on("A1 C3, E1 E3, I1 G3, C3 G3", "A1 E1 I1") == "taut"
+}
+
+test "taut lines that hang from taut lines don't pass for loose" {
+  expect verdict_on("A8 F8, F8 K8, F8 F4, F4 F1", "A8 K8 F1") == "taut"
+  expect verdict_on("A8 F8, F8 K8, F8 F4, F4 F1, F4 H4, H4 J4", "A8 K8 F1 J4") == "taut"
+}
+
+test "a loose part is found beside a taut one" {
+  expect verdict_on("A3 C3, C3 E3, C3 C6", "A3 E3") == "loose"
+
+  // These two are only just taut, and once made the search give up on the beam that hangs from
+  // them.
+  expect verdict_on("F1 J5, F5 H3, B3 B1, B1 F1, B2 G2, B3 H3", "B1 F1 J1") == "loose"
+  expect verdict_on("G7 G1, G4 I2, B7 G2, C1 I1, C6 C1, E4 E1", "C1 E1 G1 I1") == "loose"
+}
+
+// Its pegs pull apart by only the fourth power of the lean.
+test "a frame that very nearly moves stands, until a loose beam is hung on it" {
+  shape = "H3 H1, B1 D1, A3 C1, C1 I7, D2 H2, F4 F2, B2 D2, H6 H3, B2 H2"
+  expect verdict_on(shape, "B1 H1") == "taut"
+  expect verdict_on("{shape}, C5 E3", "B1 H1") == "loose"
+}
+
+fn verdict_of(lines: [Line], stones: [Square]) -> Text {
+  name_of(judge(Linkage.of(lines.map(helpers.timber), stones)))
+}
+
+// Short beams that would be pegged to the frame in one square only.
+fn pendulums(lines: [Line], stones: [Square]) -> List<Line> {
+  solid = grid.squares.filter(it => stones.has(it) or lines.any(line => line.covers(it)))
+  grid.squares
+    .filter_map(start => grid.line_between(start, try grid.square_at(start.x + 2, start.y + 2)))
+    .filter(line => solid.count(it => line.covers(it)) == 1)
+}
+
+test "every taut frame turns loose when a beam is hung on it" {
+  set_time_limit(120s)
+  var tried = 0
+  for seed in 0..1500 {
+    (lines, stones) = random_frame(seed)
+    if verdict_of(lines, stones) != "taut" { continue }
+    for pendulum in pendulums(lines, stones) {
+      expect verdict_of(lines + [pendulum], stones) == "loose"
+      tried += 1
+    }
+  }
+
+  expect tried > 30
+}
+
+fn mirrored(square: Square) -> Square { Square { x: grid.columns - 1 - square.x, y: square.y } }
+
+test "the verdict is the same in a mirror, with the beams laid in the opposite order" {
+  (lines, stones) = random_frame(each(0..400))
+  flipped = lines.filter_map(line => grid.line_between(mirrored(line.start), mirrored(line.end())))
+  expect verdict_of(flipped.reversed(), stones.map(mirrored)) == verdict_of(lines, stones)
+}
