@@ -1,5 +1,6 @@
 // Whether a frame stands when the ropes are let go.
 import ./bracing
+import ./fold
 import ./motion { Motion }
 import ./pose { Linkage }
 import ./sway
@@ -16,5 +17,6 @@ pub fn judge(linkage: Linkage) -> Verdict {
   claim (result is :braced) == bracing.is_braced(linkage.lines.size, linkage.joints)
 
   if bracing.is_braced(linkage.lines.size, linkage.joints) { return :braced }
-  :loose(sway.find(linkage) else return :taut)
+  first_give = sway.find(linkage) else return :taut
+  :loose(fold.fall(first_give))
 }

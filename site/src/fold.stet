@@ -1,0 +1,58 @@
+// Lets a loose frame fall under its own weight, with a pose for each sixtieth of a second.
+import ./motion { Motion }
+import ./pose { Linkage, Placement, Point, Pose, ground }
+import ./settle { settle }
+
+pub const poses_a_second = 60
+const most_poses = 8 * poses_a_second
+
+// These are for each pose, and are chosen so that a frame takes a few seconds to come down.
+const gravity = 0.002
+const speed_kept = 0.96
+const top_speed = 0.12
+const resting_speed = 0.001
+
+// A frame that's perfectly balanced would stand for ever, so a gust blows for the first second.
+const gust = Placement { shift: Point { x: 0.0006 }, turn: 0.0001 }
+
+// Given one way in which a frame can move, returns the way that it falls.
+pub fn fall(sway: Motion) -> Motion {
+  claim identical(result.linkage, sway.linkage)
+
+  // If the gust doesn't find the way down, the start of the sway may.
+  for head_start in [1, min(4, sway.poses.size)] {
+    poses = tumble(sway.linkage, sway.poses[..head_start])
+    if Motion.checked(sway.linkage, poses) is some(motion) { return motion }
+  }
+
+  sway
+}
+
+fn tumble(linkage: Linkage, take poses: List<Pose>) -> List<Pose> {
+  var still_poses = 0
+  while poses.size < most_poses and still_poses < poses_a_second / 3 {
+    now = poses[poses.size - 1]
+    next = settle(linkage, coasted(linkage, poses), :above_ground) else break
+    travel = linkage.most_travel(now, next)
+    if travel > motion.longest_step { break }
+
+    still_poses = if travel < resting_speed { still_poses + 1 } else { 0 }
+    poses.push(next)
+  }
+
+  poses
+}
+
+// Where the beams would go next, if there were no pegs and no ground.
+fn coasted(linkage: Linkage, poses: [Pose]) -> Pose {
+  (before, now) = (poses[max(poses.size - 2, 0)], poses[poses.size - 1])
+  kept = min(speed_kept, top_speed / linkage.most_travel(before, now))
+  wind = if poses.size < poses_a_second { gust } else { Placement {} }
+  List.filled_by(now.size, beam => Placement {
+    shift: now[beam].shift
+      + (now[beam].shift - before[beam].shift) * kept
+      + wind.shift
+      + Point { y: gravity },
+    turn: now[beam].turn + (now[beam].turn - before[beam].turn) * kept + wind.turn,
+  })
+}
