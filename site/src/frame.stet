@@ -7,6 +7,15 @@ pub data Beam { word: Text, line: Line } where word.size == line.size
 // The letter that the beam has in a square, or none if it doesn't pass through there.
 pub fn Beam.letter_at(self, square: Square) -> u8? { @word[try @line.index_of(square)] }
 
+// A beam is written as its word and its two ends, as in "OAK A1 C3".
+pub fn Beam.text(self) -> Text { "{@word} {@line.start.name()} {@line.end().name()}" }
+
+pub fn Beam.from_text(text: Str) -> Beam? {
+  [word, start, end] = text.words().list() else return none
+  line = try grid.line_between(try grid.square_named(start), try grid.square_named(end))
+  if word.size == line.size { Beam { word, line } } else { none }
+}
+
 pub type Refusal = not_a_word | clash(Square) | already_there | short_of(letter: u8)
 
 pub type Frame { pub readonly pile: Text, pub readonly beams: List<Beam> }

@@ -45,3 +45,11 @@ test "taking a beam down gives back the letters that it alone used" {
   frame.take_down(beam("BARN A4 D4"))
   expect "BARNOX".bytes.map(letter => frame.left(letter)) == [0, 1, 1, 1, 0, 0]
 }
+
+test "a beam reads back from its text" (line: Line) {
+  expect Beam.from_text(helpers.timber(line).text()) == helpers.timber(line)
+}
+
+test "text that doesn't describe a beam is refused" {
+  expect Beam.from_text(each("", "OAK A1", "OAK A1 D4", "OAK A1 C2", "OAK A1 Z9")) is none
+}

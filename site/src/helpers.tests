@@ -12,10 +12,7 @@ pub fn line(ends: Str) -> Line {
 }
 
 // A beam from its word and its ends, as in "OAK A1 C3".
-pub fn beam(text: Str) -> Beam {
-  (word, some(ends)) = text.trim().cut(' ') else panic("a beam has a word and two ends")
-  Beam { word, line: line(ends) }
-}
+pub fn beam(text: Str) -> Beam { Beam.from_text(text) else panic("that isn't a beam") }
 
 // Several beams, with commas between them.
 pub fn beams(text: Str) -> List<Beam> { text.split(',').list().map(part => beam(part)) }
