@@ -37,6 +37,13 @@ spec fn agree(a: Beam, b: Beam) -> Bool {
 
 pub fn Frame.new(pile: Str) -> Frame { Frame { pile, beams: [] } }
 
+// Lays the beams in turn, and leaves out any that the rules refuse.
+pub fn Frame.of(pile: Str, beams: [Beam]) -> Frame {
+  var frame = Frame(pile)
+  for beam in beams { frame.lay(beam) catch _ { continue } }
+  frame
+}
+
 pub fn Frame.lay(edit self, beam: Beam) fails Refusal {
   claim @pile == old @pile
   claim if fails { @beams == old @beams } else { @beams == old @beams + [beam] }

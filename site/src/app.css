@@ -1,0 +1,22 @@
+.page { display: grid; grid-template: auto minmax(0, 1fr) / minmax(0, 1fr); height: 100dvh; background: var(--paper); color: var(--ink) }
+
+header {
+  display: flex;
+  flex-wrap: wrap;
+  align-items: center;
+  gap: 0.25rem 1rem;
+  padding: 0.5rem 1.25rem;
+  background: repeating-linear-gradient(90deg, #0000 0 46px, #0002 46px 48px), var(--barn-red);
+  border-bottom: 4px solid #fffaf0;
+  color: #fffaf0;
+}
+
+h1 { flex: 1; margin: 0; font-size: 1.6rem; white-space: nowrap; color: inherit }
+main { display: grid; grid-template: minmax(0, 1fr) / minmax(0, 1fr) 24rem }
+
+@media (max-width: 760px) {
+  .page { display: block; height: auto; min-height: 100dvh }
+  header { padding: 0.25rem 0.75rem }
+  h1 { font-size: 1.25rem }
+  main { display: block }
+}
