@@ -7,7 +7,10 @@ pub const unit = 100.0
 // A beam that has fallen lies with its lower edge on this line.
 pub const grass_top = 788.0
 
-pub fn position(point: Point) -> Text { "{(point.x * unit).to_fixed(1)} {(point.y * unit).to_fixed(1)}" }
+pub fn position(point: Point) -> Text {
+  "{(point.x * unit).to_fixed(1)} {(point.y * unit).to_fixed(1)}"
+}
+
 pub fn to_square(square: Square) -> Text { "translate({position(point_of(square))})" }
 
 pub fn path_through(squares: [Square]) -> Text {
@@ -21,4 +24,6 @@ pub fn along(line: Line) -> Text {
 }
 
 // From the middle of a beam to either tip, which sticks out past the last letter.
-pub fn reach(line: Line) -> F64 { (point_of(line.end()) - middle_of(line)).length() * unit + 40.0 }
+pub fn reach(line: Line) -> F64 {
+  (point_of(line.end()) - middle_of(line)).length() * unit + 40.0
+}

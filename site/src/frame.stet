@@ -16,7 +16,7 @@ pub fn Beam.from_text(text: Str) -> Beam? {
   if word.size == line.size { Beam { word, line } } else { none }
 }
 
-pub type Refusal = not_a_word | clash(Square) | already_there | short_of(letter: u8)
+pub type Refusal = not_a_word | clash | already_there | short_of(letter: u8)
 
 pub type Frame { pub readonly pile: Text, pub readonly beams: List<Beam> }
   claim every beam in @beams { words.all.has(beam.word) }
@@ -40,7 +40,10 @@ pub fn Frame.new(pile: Str) -> Frame { Frame { pile, beams: [] } }
 // Lays the beams in turn, and leaves out any that the rules refuse.
 pub fn Frame.of(pile: Str, beams: [Beam]) -> Frame {
   var frame = Frame(pile)
-  for beam in beams { frame.lay(beam) catch _ { continue } }
+  for beam in beams {
+    frame.lay(beam) catch _ { continue }
+  }
+
   frame
 }
 
@@ -48,10 +51,7 @@ pub fn Frame.lay(edit self, beam: Beam) fails Refusal {
   claim @pile == old @pile
   claim if fails { @beams == old @beams } else { @beams == old @beams + [beam] }
 
-  if grid.squares.first_where(square => clashes(@beams, beam, square)) is some(square) {
-    fail Refusal.clash(square)
-  }
-
+  if grid.squares.any(square => clashes(@beams, beam, square)) { fail Refusal.clash }
   if not words.is_listed(beam.word) { fail Refusal.not_a_word }
   if @has_beam_along(beam.line) { fail Refusal.already_there }
 

@@ -18,7 +18,7 @@ test "a shared letter comes out of the pile once" {
 test "a beam is refused for the reason that applies" {
   var frame = with_barn("BARNOXT")
   expect frame.lay(beam("BXO A4 A2")) fails Refusal.not_a_word
-  expect frame.lay(beam("BOX B4 B2")) fails Refusal.clash(Square { x: 1, y: 4 })
+  expect frame.lay(beam("BOX B4 B2")) fails Refusal.clash
   expect frame.lay(beam("BAR A4 C4")) fails Refusal.already_there
   expect frame.lay(beam("BARN A4 D4")) fails Refusal.already_there
   expect frame.lay(beam("BOOT A4 A1")) fails Refusal.short_of('O')

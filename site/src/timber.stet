@@ -17,7 +17,10 @@ pub view Timber(beam: Beam, joints: [Peg], placement: Placement, is_loose: Bool)
   >
     <g transform={along(beam.line)}>
       <rect class="plank" x={-@tip} y="-28" width={2.0 * @tip} height="56" rx="7"/>
-      <path class="grain" d="M {12.0 - @tip} -19 Q 0 -13 {@tip - 12.0} -20 M {@tip - 14.0} 18 Q 0 23 {14.0 - @tip} 15"/>
+      <path
+        class="grain"
+        d="M {12.0 - @tip} -19 Q 0 -13 {@tip - 12.0} -20 M {@tip - 14.0} 18 Q 0 23 {14.0 - @tip} 15"
+      />
     </g>
     for index, square in beam.line.squares() key index {
       is_pegged = joints.any(peg => peg.square == square)
@@ -49,7 +52,10 @@ pub view RoofPoint(square: Square, is_reached: Bool) {
       <circle class="seal" cx="33" cy="-33" r="15"/>
       <path class="tick" d="M 26 -33 l 5 6 l 9 -12"/>
     } else {
-      <path class="star" d="M 0 -27 L 8 -10 L 26 -8 L 12 4 L 16 22 L 0 13 L -16 22 L -12 4 L -26 -8 L -8 -10 Z"/>
+      <path
+        class="star"
+        d="M 0 -27 L 8 -10 L 26 -8 L 12 4 L 16 22 L 0 13 L -16 22 L -12 4 L -26 -8 L -8 -10 Z"
+      />
     }
   </g>
 }
