@@ -1,12 +1,18 @@
-import ./frame { Frame }
-import ./plans { Plan }
+import ./bench { Bench }
+import ./draft
+import ./plans
 import ./scene { Scene }
+import ./yard
 
 view Page() {
-  live frame = Frame.of(plans.pile_for(:woodshed), Plan.woodshed.head_start())
-
-  <div class="page light">
+  <div class="page light" on.keydown.escape={draft.rub_out()}>
     <header><h1>"Raise a Barn of Words"</h1></header>
-    <main><Scene plan={:woodshed} frame={@frame}/></main>
+    <main>
+      <Scene/>
+      <aside>
+        <hgroup><h2>"The {yard.plan.title}"</h2><p>{plans.advice_for(yard.plan)}</p></hgroup>
+        <Bench/>
+      </aside>
+    </main>
   </div>
 }

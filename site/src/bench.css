@@ -1,0 +1,31 @@
+section { outline: none }
+h3 { display: flex; align-items: baseline; gap: 0.6rem; margin: 0 0 0.5rem; font-size: 1.15rem }
+h3 small { font: 0.85rem var(--font-sans); color: var(--muted-foreground); letter-spacing: 0 }
+
+form { display: flex; flex-direction: row; align-items: stretch; gap: 0.4rem }
+form button { flex: none; height: auto; align-self: stretch }
+input { flex: 1; min-width: 0; height: 2.6rem; font: 700 1.15rem var(--font-letters); letter-spacing: 0.15em; text-transform: uppercase; background: white }
+
+/* It keeps its height, so that the tiles below don't move while they're being picked. */
+.guidance { display: grid; align-content: start; gap: 0.3rem; min-height: 4.4rem; margin-top: 0.5rem; font-size: 0.9rem }
+.chips { display: flex; flex-wrap: wrap; align-items: center; gap: 0.35rem }
+.suggestion { font-family: var(--font-letters); color: var(--chalk) }
+
+.pile { display: grid; grid-template-columns: repeat(auto-fill, minmax(1.85rem, 1fr)); gap: 0.4rem 0.28rem }
+
+.tile, .offcut {
+  font: 700 1rem var(--font-letters);
+  color: var(--ink);
+  background: var(--wood);
+  border-radius: 5px;
+  box-shadow: 0 2px 0 var(--wood-edge), inset 0 1px 0 #fff8;
+}
+
+.tile { display: grid; place-items: center; aspect-ratio: 1; padding: 0; min-height: 0; transition: translate 0.1s; touch-action: manipulation }
+.tile:nth-child(3n) { rotate: 3deg }
+.tile:nth-child(4n + 1) { rotate: -3deg }
+.tile:hover, .offcut:hover { background: #f5d9a8 }
+.tile.picked { translate: 0 -3px; color: white; background: var(--chalk); box-shadow: 0 3px 0 #123a6b }
+.tile:disabled { rotate: none; opacity: 1; color: #3d2a1a30; background: #3d2a1a0d; box-shadow: none }
+
+.offcut { display: inline-flex; align-items: center; gap: 0.3rem; width: auto; padding: 0.35rem 0.4rem 0.35rem 0.6rem; font-size: 0.85rem }

@@ -1,0 +1,149 @@
+// The workbench, where words are spelled from the pile.
+import icons { Icon }
+import ./draft
+import ./grid { Line }
+import ./spelling
+import ./yard
+
+const most_suggestions = 6
+
+var wants_suggestions = false
+
+pub view Bench() {
+  <section aria-label="The next beam">
+    <WordField/>
+    <Guidance/>
+  </section>
+  <Pile/>
+  <BeamList/>
+}
+
+fn lay() {
+  if draft.lay() { Window.focus("grid") }
+}
+
+view WordField() {
+  live pattern = if draft.line is some(line) { spelling.pattern(yard.laid, line) } else { "" }
+
+  <form on.submit={lay()}>
+    <input
+      id="word"
+      aria-label="Word"
+      placeholder={@pattern}
+      maxlength="12"
+      autocomplete="off"
+      autocapitalize="characters"
+      spellcheck="false"
+      value={draft.typed}
+      on.input={draft.spell(value)}
+    />
+    <button
+      type="button"
+      class="icon"
+      aria-label="Take back a letter"
+      disabled={draft.typed.is_empty()}
+      on.click={draft.take_back_tile()}
+    >
+      <Icon name={icons.delete}/>
+    </button>
+    <button><Icon name={icons.hammer}/>"Lay beam"</button>
+  </form>
+}
+
+view Guidance() {
+  <div class="guidance">
+    <p role="status" class.danger={draft.objection is not none}>
+      match (draft.objection, draft.mark) {
+        (some(objection), _) => "{objection}"
+        (
+          none,
+          :clear,
+        ) => "Drag on the grid to mark a beam: level, upright or diagonal, and 3 to 7 squares long."
+        (none, :started(_)) => "Now pick the beam's other end."
+        (
+          none,
+          :drawn(_, line),
+        ) => "{line.size} letters, {line.direction.label}. Type the word, or pick tiles."
+      }
+    </p>
+    if draft.line is some(line) {
+      <div class="chips">
+        if @wants_suggestions { <Suggestions line={line}/> }
+        <button class="link" on.click={@wants_suggestions = not @wants_suggestions}>
+          if @wants_suggestions { "No more hints" } else { "Ask a neighbor for a word" }
+        </button>
+      </div>
+    }
+  </div>
+}
+
+view Suggestions(line: Line) {
+  live fitting = spelling.fitting_words(yard.laid, line)
+  live count = min(@fitting.size, most_suggestions)
+
+  if @count == 0 { <em>"“Nothing fits there. Try another line.”"</em> }
+  for i in 0..@count {
+    // They're spread through the list, or they'd all begin with A.
+    word = @fitting[i * @fitting.size / @count]
+    <button
+      class="small suggestion"
+      on.click={
+        draft.spell(word)
+        lay()
+      }
+    >
+      {word}
+    </button>
+  }
+}
+
+view Pile() {
+  live letters = yard.laid.pile
+
+  <section aria-label="The pile">
+    <h3>
+      "The pile"
+      <small class="left">
+        "{@letters.size - yard.laid.letters_used()} of {@letters.size} left"
+      </small>
+    </h3>
+    <div class="pile">
+      for index, letter in @letters.bytes key index {
+        alike_before = @letters.bytes[..index].count(other => other == letter)
+        is_used = alike_before >= yard.laid.left(letter)
+        <button
+          class="plain tile"
+          class.picked={not is_used and alike_before < draft.tiles.count(other => other == letter)}
+          disabled={is_used}
+          tabindex="-1"
+          on.mousedown.prevent={}
+          on.click={draft.add_tile(letter)}
+        >
+          "{Char(letter)}"
+        </button>
+      }
+    </div>
+  </section>
+}
+
+view BeamList() {
+  <section aria-label="The beams" tabindex="-1">
+    <h3>
+      "Beams" <small class="used">{yard.laid.letters_used().with_noun("letter", "letters")}</small>
+    </h3>
+    <div class="chips">
+      if yard.laid.beams.is_empty() {
+        <p class="muted">"None yet. A stone is a good place to start."</p>
+      }
+      for beam in yard.laid.beams key beam.text() {
+        <button
+          class="plain offcut"
+          aria-label="Take down {beam.text()}"
+          on.click={yard.take_down(beam)}
+        >
+          {beam.word}<Icon name={icons.x}/>
+        </button>
+      }
+    </div>
+  </section>
+}

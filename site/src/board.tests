@@ -1,0 +1,70 @@
+import test_tabs { BrowserTab, css, open_blank_tab, open_tab }
+import ./helpers
+import ./steps { drawn, guidance, mark }
+
+with test_tabs
+
+// Where a square's middle is, in pixels from the grid's corner.
+fn spot(tab: BrowserTab, name: Str) -> (F64, F64) {
+  square = helpers.square(name)
+  size = tab.bounding_box(css("#grid")).width / 11.0
+  ((F64(square.x) + 0.5) * size, (F64(square.y) + 0.5) * size)
+}
+
+fn point(tab: BrowserTab, name: Str) {
+  (x, y) = spot(tab, name)
+  tab.point_at(css("#grid"), x, y)
+}
+
+test "a drag marks a line, and the word can be typed at once" {
+  tab = open_tab("/")
+  point(tab, "H5")
+  tab.pointer_down()
+  point(tab, "D1")
+  tab.pointer_up()
+  point(tab, "A8")
+  expect guidance(tab).starts_with("5 letters, sloping up.") and tab.is_focused("Word")
+  tab.type("Word", "doors")
+  tab.press("enter")
+  expect drawn(tab).ends_with("DOORS")
+}
+
+test "a click on each end marks a line" {
+  tab = open_tab("/")
+  for end in ["A8", "A6"] {
+    point(tab, end)
+    tab.pointer_down()
+    tab.pointer_up()
+  }
+
+  expect guidance(tab).starts_with("3 letters, down.")
+}
+
+test "a finger marks a line on a phone, without calling up the keyboard" {
+  tab = open_blank_tab()
+  tab.add_touch_screen()
+  tab.resize(390, 800)
+  tab.visit("/")
+  (from, to) = (spot(tab, "D5"), spot(tab, "H1"))
+  tab.finger_down(css("#grid"), from.0, from.1)
+  tab.finger_move(css("#grid"), to.0, to.1)
+  tab.finger_up()
+  expect guidance(tab).starts_with("5 letters, sloping down.") and not tab.is_focused("Word")
+  expect not tab.overflows_horizontally(css("html"))
+}
+
+test "the cursor stops at the edge, and says what's in its square" {
+  tab = open_tab("/")
+  tab.press_in(css("#grid"), "left")
+  expect tab.texts(css(".spoken")) == ["A1"]
+  mark(tab, "D1")
+  expect tab.texts(css(".spoken")) == ["D1, letter D, stone"]
+}
+
+test "Escape rubs out the line" {
+  tab = open_tab("/")
+  mark(tab, "A1 C3")
+  expect tab.count(css(".chalk")) == 1
+  tab.press("escape")
+  expect tab.count(css(".chalk")) == 0
+}

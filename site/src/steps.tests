@@ -1,0 +1,37 @@
+// What a player does, and what they see, for the page tests.
+import test_tabs { BrowserTab, css }
+import ./grid { Square }
+import ./helpers
+
+fn cursor(tab: BrowserTab) -> Square { helpers.square(tab.texts(css(".spoken"))[0].cut(',').0) }
+
+// Marks the ends of a line by keyboard.
+pub fn mark(tab: BrowserTab, ends: Str) {
+  tab.focus(css("#grid"))
+  for end in grid.squares_named(ends) {
+    from = cursor(tab)
+    for _ in 0..(end.x - from.x).abs() {
+      tab.press(if end.x > from.x { "right" } else { "left" })
+    }
+
+    for _ in 0..(end.y - from.y).abs() {
+      tab.press(if end.y > from.y { "down" } else { "up" })
+    }
+
+    tab.press("enter")
+  }
+}
+
+pub fn lay(tab: BrowserTab, beams: Str) {
+  for beam in helpers.beams(beams) {
+    mark(tab, "{beam.line.start.name()} {beam.line.end().name()}")
+    tab.type("Word", beam.word.lower_ascii())
+    tab.press("enter")
+  }
+}
+
+// The words in the picture, read letter by letter.
+pub fn drawn(tab: BrowserTab) -> Text { tab.texts(css(".beam text")).join("") }
+
+pub fn pile(tab: BrowserTab) -> Text { tab.texts(css(".tile:not(:disabled)")).join("") }
+pub fn guidance(tab: BrowserTab) -> Text { tab.texts(css(".guidance p"))[0] }
