@@ -1,6 +1,8 @@
 import ./bench { Bench }
 import ./draft
+import ./outcome { Outcome }
 import ./plans
+import ./raising
 import ./scene { Scene }
 import ./yard
 
@@ -11,7 +13,8 @@ view Page() {
       <Scene/>
       <aside>
         <hgroup><h2>"The {yard.plan.title}"</h2><p>{plans.advice_for(yard.plan)}</p></hgroup>
-        <Bench/>
+        if raising.is_building { <Bench/> }
+        <Outcome/>
       </aside>
     </main>
   </div>

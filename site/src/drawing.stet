@@ -27,3 +27,14 @@ pub fn along(line: Line) -> Text {
 pub fn reach(line: Line) -> F64 {
   (point_of(line.end()) - middle_of(line)).length() * unit + 40.0
 }
+
+const bottom_row: F64 = F64(grid.rows - 1)
+
+// A frame is hauled up about its bottom row. Until it's upright, it looks only `height` as tall.
+pub fn foreshortened(point: Point, height: F64) -> Point {
+  Point { x: point.x, y: bottom_row + (point.y - bottom_row) * height }
+}
+
+pub fn foreshortening(height: F64) -> Text {
+  "translate({position(foreshortened(Point {}, height))}) scale(1 {height.to_fixed(3)})"
+}

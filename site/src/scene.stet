@@ -1,26 +1,58 @@
 // The picture of the building site.
 import ./board { Board, GridLines }
-import ./pose { Placement }
-import ./pegs
+import ./drawing { foreshortening, path_through }
+import ./neighbors { Neighbors, Ropes }
+import ./raising
 import ./scenery { Scenery }
 import ./timber { RoofPoint, Stone, Timber }
 import ./yard
 
 pub view Scene() {
-  live joints = pegs.find(yard.laid.beams, yard.plan.stones())
-
-  <div class="scene">
+  <div id="scene" class="scene" class.building={raising.is_building}>
     <svg viewBox="-60 -90 1120 1040" role="group" aria-label="The building site">
       <Scenery/>
-      <GridLines/>
+      <Backdrop/>
       for square in yard.plan.stones() key square.name() { <Stone square={square}/> }
-      for beam in yard.laid.beams key beam.text() {
-        <Timber beam={beam} joints={@joints} placement={Placement {}} is_loose={false}/>
+      <Timbers/>
+      if raising.stage is :hauling {
+        <Ropes roof_points={yard.plan.roof_points()} height={raising.height}/>
       }
-      for square in yard.plan.roof_points() key square.name() {
-        <RoofPoint square={square} is_reached={yard.laid.covers(square)}/>
+      <Neighbors stage={raising.stage}/>
+      if raising.is_building {
+        for square in yard.plan.roof_points() key square.name() {
+          <RoofPoint square={square} is_reached={yard.laid.covers(square)}/>
+        }
+        <Board/>
       }
-      <Board/>
     </svg>
   </div>
+}
+
+// What goes just behind the frame.
+view Backdrop() {
+  match raising.stage {
+    :building => {
+      <path class="outline" d="{path_through(yard.plan.walls())} Z"/>
+      <GridLines/>
+    }
+    :folding(_) => {
+      for index, line in raising.linkage.lines key index {
+        <path class="as-laid" d={path_through([line.start, line.end()])}/>
+      }
+    }
+    :hauling | :standing(_) => {}
+  }
+}
+
+view Timbers() {
+  <g class="frame" transform={foreshortening(raising.height)}>
+    for index, beam in yard.laid.beams key beam.text() {
+      <Timber
+        beam={beam}
+        joints={raising.linkage.joints}
+        placement={raising.shown[index]}
+        is_loose={raising.loose_beams.has(beam)}
+      />
+    }
+  </g>
 }

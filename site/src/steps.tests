@@ -1,5 +1,5 @@
 // What a player does, and what they see, for the page tests.
-import test_tabs { BrowserTab, css }
+import test_tabs { BrowserTab, css, wait }
 import ./grid { Square }
 import ./helpers
 
@@ -35,3 +35,11 @@ pub fn drawn(tab: BrowserTab) -> Text { tab.texts(css(".beam text")).join("") }
 
 pub fn pile(tab: BrowserTab) -> Text { tab.texts(css(".tile:not(:disabled)")).join("") }
 pub fn guidance(tab: BrowserTab) -> Text { tab.texts(css(".guidance p"))[0] }
+
+// Raises the frame, and returns the verdict's heading.
+pub fn raise(tab: BrowserTab) -> Text {
+  tab.set_frame_rate(10)
+  tab.click("Raise the frame")
+  wait(4s)
+  tab.texts(css(".outcome h3"))[0]
+}

@@ -1,0 +1,100 @@
+// The button that raises the frame, and what the page says about how that went.
+import icons { Icon }
+import ./motion { Motion }
+import ./raising
+import ./yard
+
+pub view Outcome() {
+  <section class="outcome" class.ready={raising.is_building} aria-live="polite">
+    match raising.stage {
+      :building => <RaiseButton/>
+      :hauling => <h3>"Heave! Heave! Heave!"</h3>
+      :standing(is_taut) => <Success is_taut={is_taut}/>
+      :folding(motion) => <Failure motion={motion}/>
+    }
+  </section>
+}
+
+view RaiseButton() {
+  live points = yard.plan.roof_points()
+  live reached = @points.count(point => yard.laid.covers(point))
+
+  fn raise() {
+    Window.scroll_into_view("scene")
+    raising.raise()
+  }
+
+  <p class="reach">
+    <Icon name={icons.star}/>"{@reached} of {@points.size.with_noun("roof point", "roof points")}"
+  </p>
+  <button class="primary" disabled={not yard.plan.is_reached_by(yard.laid)} on.click={raise()}>
+    "Raise the frame"
+  </button>
+}
+
+view Success(is_taut: Bool) {
+  <h3>"It holds!"</h3>
+  <p>
+    if is_taut {
+      "It's a near thing. Part of it would like to fold, but the pegs pull tight the moment it tries."
+    } else {
+      "The ropes are off, and not a beam can move."
+    }
+  </p>
+  <footer>
+    <button on.click={back_to_work()}>"Keep tinkering"</button>
+  </footer>
+}
+
+view Failure(motion: Motion) {
+  <h3>"It folds!"</h3>
+  <p class="moved">
+    "Every peg held, but {listed(raising.loose_beams.map(beam => beam.word))} could still move."
+  </p>
+  <div class="replay">
+    <button class="icon" aria-label="Watch it again" on.click={raising.play_fold()}>
+      <Icon name={icons.rotate_ccw}/>
+    </button>
+    <input
+      type="range"
+      aria-label="Wind the fold back and forth"
+      min="0"
+      max={motion.poses.size - 1}
+      value={raising.pose_index}
+      on.input={raising.show_pose(value)}
+    />
+  </div>
+  <blockquote>"“{remedy(motion)}”"</blockquote>
+  <footer>
+    <button class="primary" autofocus on.click={back_to_work()}>"Back to work"</button>
+  </footer>
+}
+
+fn back_to_work() {
+  raising.back_to_work()
+  Window.focus("grid")
+}
+
+// Names the plainest fault that the frame has.
+fn remedy(motion: Motion) -> Text {
+  joints = motion.linkage.joints
+  if Set.of(joints.filter(peg => peg.other is none).map(peg => peg.square)).size < 2 {
+    return "A frame has to be pegged to at least two stones."
+  }
+
+  for index, beam in yard.laid.beams {
+    own = joints.filter(peg => peg.beam == index or peg.other == index)
+    match Set.of(own.map(peg => peg.square)).size {
+      0 => return "{beam.word} isn't pegged to anything."
+      1 => return "{beam.word} has only one peg, and swings on it."
+      else => {}
+    }
+  }
+
+  "Pegs swivel, so four sides will sag. Cross a corner with a brace, and make a triangle."
+}
+
+fn listed(names: [Text]) -> Text {
+  if names.size < 2 { return names.join("") }
+  "{names[..names.size - 1].join(", ")} and {names[names.size - 1]}"
+}

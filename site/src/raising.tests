@@ -1,0 +1,98 @@
+import test_tabs { BrowserTab, css, open_tab, wait }
+import ./helpers
+import ./pose { Point, point_of }
+import ./steps
+
+with test_tabs
+
+// Where the picture puts one of a beam's squares, by its "translate(X Y) rotate(DEGREES X Y)".
+fn drawn_at(tab: BrowserTab, word: Str, square: Str) -> Point {
+  transform = tab.attribute(css("[data-word={word}]"), "transform") else panic("it isn't drawn")
+  parts = transform.replace("(", " ").replace(")", " ")
+  [dx, dy, degrees, x, y] = parts.words().list().filter_map(part => part.to_float())
+    else panic("the transform has another form")
+  arm = point_of(helpers.square(square)) * 100.0 - Point { x, y }
+  (cos, sin) = (degrees.to_radians().cos(), degrees.to_radians().sin())
+  Point { x: dx + x + arm.x * cos - arm.y * sin, y: dy + y + arm.x * sin + arm.y * cos }
+}
+
+fn meet(a: Point, b: Point) -> Bool { (a - b).length() < 0.3 }
+
+test "the unbraced rectangle folds to the grass, and its pegs stay together in the picture" {
+  tab = open_tab("/")
+  expect steps.raise(tab) == "It folds!"
+  for _ in 0..16 {
+    wait(500ms)
+    expect meet(drawn_at(tab, "BOARD", "D1"), Point { x: 300.0, y: 700.0 })
+    expect meet(drawn_at(tab, "STRAW", "H1"), Point { x: 700.0, y: 700.0 })
+    expect meet(drawn_at(tab, "BOARD", "D5"), drawn_at(tab, "BEAMS", "D5"))
+    expect meet(drawn_at(tab, "STRAW", "H5"), drawn_at(tab, "BEAMS", "H5"))
+  }
+
+  expect meet(drawn_at(tab, "BEAMS", "D5"), Point { x: 695.5, y: 760.0 })
+  expect tab.is_visible("Every peg held, but BOARD, STRAW and BEAMS could still move.")
+  expect tab.has_text(css("blockquote"), "make a triangle")
+}
+
+test "the fold can be stopped, wound back and played again" {
+  tab = open_tab("/")
+  _ = steps.raise(tab)
+  tab.type("Wind the fold back and forth", "0")
+  wait(2s)
+  expect meet(drawn_at(tab, "BEAMS", "D5"), Point { x: 300.0, y: 300.0 })
+  tab.click("Watch it again")
+  wait(2s)
+  expect drawn_at(tab, "BEAMS", "D5").x > 350.0
+}
+
+test "the beams that moved stay marked until a brace is added, and then the frame holds" {
+  tab = open_tab("/")
+  _ = steps.raise(tab)
+  tab.click("Back to work")
+  wait(2s)
+  expect tab.count(css(".loose")) == 3
+  expect meet(drawn_at(tab, "BEAMS", "D5"), Point { x: 300.0, y: 300.0 })
+  steps.lay(tab, "AIR F5 H3")
+  expect tab.count(css(".loose")) == 0
+  expect steps.raise(tab) == "It holds!"
+  expect tab.is_visible("The ropes are off, and not a beam can move.")
+}
+
+test "only the loose beam is blamed" {
+  (beam, advice) = each(
+    ("SON H5 J7", "“SON has only one peg, and swings on it.”"),
+    ("SON A8 C8", "“SON isn't pegged to anything.”"),
+  )
+  tab = open_tab("/")
+  steps.lay(tab, "AIR F5 H3, {beam}")
+  expect steps.raise(tab) == "It folds!"
+  expect tab.texts(css(".loose text")).join("") == "SON"
+  expect tab.texts(css(".moved, blockquote"))
+    == ["Every peg held, but SON could still move.", advice]
+}
+
+test "a frame can't be raised until it reaches every roof point" {
+  tab = open_tab("/")
+  tab.click("Take down STRAW H5 H1")
+  expect tab.is_visible("2 of 2 roof points") and steps.raise(tab) == "It folds!"
+  expect tab.is_visible("“A frame has to be pegged to at least two stones.”")
+  tab.click("Back to work")
+  tab.click("Take down BEAMS D5 H5")
+  expect tab.is_visible("1 of 2 roof points") and tab.is_disabled("Raise the frame")
+}
+
+test "nothing can be laid while the neighbors haul" {
+  tab = open_tab("/")
+  steps.mark(tab, "A1 C3")
+  expect tab.count(css("#grid, #word, .chalk")) == 3
+  tab.click("Raise the frame")
+  expect tab.is_visible("Heave! Heave! Heave!") and tab.count(css("#grid, #word, .chalk")) == 0
+}
+
+test "with reduced motion, the end of the fold is shown without the fall" {
+  tab = open_tab("/")
+  tab.set_reduced_motion(true)
+  tab.click("Raise the frame")
+  wait(1s)
+  expect meet(drawn_at(tab, "BEAMS", "D5"), Point { x: 695.5, y: 760.0 })
+}
