@@ -5,6 +5,7 @@
 :root {
   --font-heading: "Iowan Old Style", "Palatino Linotype", Palatino, Georgia, serif;
   --font-letters: Rockwell, "Roboto Slab", "DejaVu Serif", Georgia, serif;
+  --font-size: 15px;
   --paper: #fbf4e4;
   --ink: #3d2a1a;
   --wood: #ecc68b;
@@ -14,3 +15,11 @@
   --chalk: #1f5fae;
   --leaf: #3c7334;
 }
+
+h2, h3 { font-family: var(--font-heading) }
+
+[role="tablist"] { flex: 0 1 30rem; display: flex; gap: 2px; margin: 0; border: 0; box-shadow: none }
+[role="tab"] { flex: 1; min-width: 0; height: auto; padding: 0; border: 0; border-radius: 6px; box-shadow: none; outline-color: white }
+[role="tab"]:hover { background: #0002 }
+[role="tab"][aria-selected="true"] { background: #561710 }
+[role="tabpanel"] { display: grid; grid-template-columns: minmax(0, 1fr); min-height: 0; margin: 0; padding: 0 }

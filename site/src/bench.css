@@ -1,6 +1,7 @@
 section { outline: none }
 h3 { display: flex; align-items: baseline; gap: 0.6rem; margin: 0 0 0.5rem; font-size: 1.15rem }
 h3 small { font: 0.85rem var(--font-sans); color: var(--muted-foreground); letter-spacing: 0 }
+h3 .par { margin-left: auto; color: var(--chalk) }
 
 form { display: flex; flex-direction: row; align-items: stretch; gap: 0.4rem }
 form button { flex: none; height: auto; align-self: stretch }

@@ -130,6 +130,7 @@ view BeamList() {
   <section aria-label="The beams" tabindex="-1">
     <h3>
       "Beams" <small class="used">{yard.laid.letters_used().with_noun("letter", "letters")}</small>
+      <small class="par"><Icon name={icons.award}/>"Ribbon: {yard.plan.par} or fewer"</small>
     </h3>
     <div class="chips">
       if yard.laid.beams.is_empty() {

@@ -1,6 +1,7 @@
 // The button that raises the frame, and what the page says about how that went.
 import icons { Icon }
 import ./motion { Motion }
+import ./plans { Plan }
 import ./raising
 import ./yard
 
@@ -33,6 +34,8 @@ view RaiseButton() {
 }
 
 view Success(is_taut: Bool) {
+  live next = yard.so_far.next_after(yard.plan)
+
   <h3>"It holds!"</h3>
   <p>
     if is_taut {
@@ -41,9 +44,33 @@ view Success(is_taut: Bool) {
       "The ropes are off, and not a beam can move."
     }
   </p>
+  <Score letters={yard.laid.letters_used()} par={yard.plan.par}/>
+  if @next is none {
+    <blockquote>"“That's every building in the valley. Fetch the fiddle!”"</blockquote>
+  }
   <footer>
-    <button on.click={back_to_work()}>"Keep tinkering"</button>
+    <button autofocus={@next is none} on.click={back_to_work()}>"Keep tinkering"</button>
+    if @next is some(plan) {
+      <button class="primary" autofocus on.click={move_on(plan)}>"Next: the {plan.title}"</button>
+    }
   </footer>
+}
+
+view Score(letters: Int, par: Int) {
+  <p class="score" class.won={letters <= par}>
+    <Icon name={icons.award}/>
+    <span>
+      <strong>"{letters} letters. "</strong>
+      if letters <= par {
+        "That wins the blue ribbon!"
+      } else {
+        "A blue ribbon takes {par} or fewer."
+      }
+      if yard.so_far.best.get(yard.plan.name) is some(best) and best < letters {
+        " Your best is {best}."
+      }
+    </span>
+  </p>
 }
 
 view Failure(motion: Motion) {
@@ -72,6 +99,11 @@ view Failure(motion: Motion) {
 
 fn back_to_work() {
   raising.back_to_work()
+  Window.focus("grid")
+}
+
+fn move_on(plan: Plan) {
+  yard.choose(plan)
   Window.focus("grid")
 }
 

@@ -49,7 +49,10 @@ pub action raise() {
   await animate(2.1, part => @height = lying_flat + (1.0 - lying_flat) * in_three_heaves(part))
   await sleep(500ms)
   match outcome {
-    :braced | :taut => @stage = :standing(outcome is :taut)
+    :braced | :taut => {
+      @stage = :standing(outcome is :taut)
+      yard.record_raising()
+    }
     :loose(motion) => let_fall(motion)
   }
 }

@@ -1,0 +1,76 @@
+import test_tabs { css, open_tab, wait }
+import ./helpers
+import ./steps { drawn }
+
+with test_tabs
+
+test "the whole game can be played through, for nine ribbons" {
+  set_time_limit(120s)
+  tab = open_tab("/")
+  for building in Plan.all {
+    if building != :woodshed { tab.click("Next: the {building.title}") }
+    steps.lay(tab, helpers.solution(building))
+    expect steps.raise(tab) == "It holds!"
+    expect tab.count(css(".silhouette.ribbon")) == Int(building) + 1
+  }
+
+  expect tab.texts(css(".score")) == ["23 letters. That wins the blue ribbon!"]
+  expect tab.has_text(css("blockquote"), "every building in the valley")
+}
+
+test "a frame over par is raised without a ribbon, and doesn't take one away" {
+  tab = open_tab("/")
+  expect tab.texts(css(".par")) == ["Ribbon: 14 or fewer"]
+  steps.lay(tab, "DOORS D1 H5")
+  _ = steps.raise(tab)
+  expect tab.texts(css(".score")) == ["16 letters. A blue ribbon takes 14 or fewer."]
+  expect tab.is_visible("Woodshed, raised")
+
+  tab.click("Keep tinkering")
+  tab.click("Take down DOORS D1 H5")
+  steps.lay(tab, "AIR F5 H3")
+  _ = steps.raise(tab)
+  expect tab.texts(css(".score")) == ["14 letters. That wins the blue ribbon!"]
+
+  tab.click("Keep tinkering")
+  steps.lay(tab, "AHA D3 F5")
+  _ = steps.raise(tab)
+  expect tab.has_text(css(".score"), "Your best is 14.") and tab.is_visible("Woodshed, blue ribbon")
+}
+
+test "each building keeps its own frame, even after a reload" {
+  tab = open_tab("/")
+  tab.click("Hen Coop")
+  expect drawn(tab) == "" and tab.is_visible("None yet. A stone is a good place to start.")
+  steps.lay(tab, "SOIL C1 F4")
+  tab.reload()
+  expect drawn(tab) == "SOIL" and steps.pile(tab) == "ACDEEFNOPRTU"
+  tab.click("Woodshed")
+  expect drawn(tab) == "BOARDSTRAWBEAMS"
+}
+
+test "leaving in the middle of a haul or a fold gives the next building no verdict" {
+  tab = open_tab("/")
+  tab.set_frame_rate(10)
+  tab.click("Raise the frame")
+  wait(each(1s, 5s))
+  tab.click("Stable")
+  wait(5s)
+  expect tab.is_visible("0 of 3 roof points") and tab.count(css(".outcome h3")) == 0
+  expect tab.attribute(css(".frame"), "transform") == "translate(0.0 0.0) scale(1 1.000)"
+}
+
+test "a verdict goes when another tab changes the frame" {
+  (tab, other) = (open_tab("/"), open_tab("/"))
+  expect steps.raise(tab) == "It folds!"
+  steps.lay(other, "AIR F5 H3")
+  wait(1s)
+  expect drawn(tab) == "BOARDSTRAWBEAMSAIR" and steps.raise(tab) == "It holds!"
+}
+
+test "a taut frame holds, and is called a near thing" {
+  tab = open_tab("/")
+  tab.click("Hen Coop")
+  steps.lay(tab, "SOIL C1 F4, LOFT F4 I1, SCAR C1 F1, RENT F1 I1")
+  expect steps.raise(tab) == "It holds!" and tab.has_text(css(".outcome"), "It's a near thing.")
+}
