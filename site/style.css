@@ -17,6 +17,7 @@
 }
 
 h2, h3 { font-family: var(--font-heading) }
+.letter { font: 700 40px var(--font-letters); text-anchor: middle; dominant-baseline: central }
 
 [role="tablist"] { flex: 0 1 30rem; display: flex; gap: 2px; margin: 0; border: 0; box-shadow: none }
 [role="tab"] { flex: 1; min-width: 0; height: auto; padding: 0; border: 0; border-radius: 6px; box-shadow: none; outline-color: white }

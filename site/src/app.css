@@ -12,6 +12,8 @@ header {
 }
 
 h1 { flex: 1; margin: 0; font-size: 1.6rem; white-space: nowrap; color: inherit }
+.help { color: inherit; outline-color: white }
+.help:hover { background: #0002 }
 main { display: grid; min-height: 0; grid-template: minmax(0, 1fr) / minmax(0, 1fr) 24rem }
 aside { display: flex; flex-direction: column; gap: 1rem; padding: 1rem 1.25rem 0; overflow-y: auto }
 h2 { margin: 0; font-size: 1.7rem; color: var(--barn-red) }

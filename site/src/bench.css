@@ -30,3 +30,4 @@ input { flex: 1; min-width: 0; height: 2.6rem; font: 700 1.15rem var(--font-lett
 .tile:disabled { rotate: none; opacity: 1; color: #3d2a1a30; background: #3d2a1a0d; box-shadow: none }
 
 .offcut { display: inline-flex; align-items: center; gap: 0.3rem; width: auto; padding: 0.35rem 0.4rem 0.35rem 0.6rem; font-size: 0.85rem }
+.tools { margin: 0.6rem 0 0 -0.5rem }

@@ -146,5 +146,20 @@ view BeamList() {
         </button>
       }
     </div>
+    <div class="chips tools">
+      <button class="ghost small" disabled={not yard.can_undo} on.click={yard.undo()}>
+        <Icon name={icons.undo_2}/>"Undo"
+      </button>
+      <button class="ghost small" disabled={not yard.can_redo} on.click={yard.redo()}>
+        <Icon name={icons.redo_2}/>"Redo"
+      </button>
+      <button
+        class="ghost small"
+        disabled={yard.laid.beams.is_empty()}
+        on.click={yard.take_all_down()}
+      >
+        <Icon name={icons.axe}/>"Take all down"
+      </button>
+    </div>
   </section>
 }

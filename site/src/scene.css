@@ -1,6 +1,5 @@
 .scene { position: relative; overflow: hidden; user-select: none; -webkit-user-select: none }
 svg { position: absolute; inset: 0; width: 100%; height: 100%; overflow: visible }
-svg :global(.letter) { font: 700 40px var(--font-letters); text-anchor: middle; dominant-baseline: central }
 .building { touch-action: pinch-zoom }
 
 .outline { fill: #ffffff38; stroke: white; stroke-width: 4; stroke-dasharray: 4 12; stroke-linecap: round }

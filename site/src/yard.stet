@@ -1,5 +1,6 @@
 // The building that's being worked on, and its frame.
 import storage
+import extra/undo { History }
 import ./draft
 import ./frame { Beam, Frame }
 import ./plans { Plan }
@@ -9,9 +10,13 @@ import ./raising
 live saved = storage.slot("barn-of-words", Progress {}, on.outside_change: start_afresh())
 live chosen = storage.slot<Text>("barn-of-words-plan", "", on.outside_change: start_afresh())
 
+var history = History<List<Beam>>.new()
+
 pub live so_far = @saved.value
 pub live plan = Plan.from_name(@chosen.value) else Plan.woodshed
 pub live laid = @so_far.frame_for(@plan)
+pub live can_undo = @history.can_undo()
+pub live can_redo = @history.can_redo()
 
 pub fn choose(next: Plan) {
   if next == @plan { return }
@@ -22,13 +27,25 @@ pub fn choose(next: Plan) {
 pub fn lay(beam: Beam) {
   var changed = copy @laid
   changed.lay(beam)
-  save(changed.beams)
+  change_to(changed.beams)
 }
 
 pub fn take_down(beam: Beam) {
   var changed = copy @laid
   changed.take_down(beam)
-  save(changed.beams)
+  change_to(changed.beams)
+}
+
+pub fn take_all_down() { change_to([]) }
+
+pub fn undo() {
+  var beams = copy @laid.beams
+  if @history.undo(edit beams) { save(beams) }
+}
+
+pub fn redo() {
+  var beams = copy @laid.beams
+  if @history.redo(edit beams) { save(beams) }
 }
 
 pub fn record_raising() {
@@ -36,13 +53,19 @@ pub fn record_raising() {
   @saved.change(it => it.record(current, letters))
 }
 
+fn change_to(beams: [Beam]) {
+  @history.record(@laid.beams)
+  save(beams)
+}
+
 fn save(beams: [Beam]) {
   current = @plan
   @saved.change(it => it.keep(current, beams))
 }
 
-// A chalk line or a verdict belongs to one frame, and goes when another takes its place.
+// A chalk line, a verdict or a history belongs to one frame, and goes when another takes its place.
 fn start_afresh() {
   raising.back_to_work()
   draft.rub_out()
+  @history.clear()
 }
