@@ -6,5 +6,5 @@ svg { position: absolute; inset: 0; width: 100%; height: 100%; overflow: visible
 .as-laid { stroke: white; stroke-width: 50; stroke-linecap: round; opacity: 0.4 }
 
 @media (max-width: 760px) {
-  .scene { aspect-ratio: 1120 / 1040; width: 100%; max-height: 62dvh }
+  .scene { aspect-ratio: 1120 / 1070; width: 100%; max-height: 62dvh }
 }

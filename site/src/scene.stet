@@ -1,16 +1,22 @@
 // The picture of the building site.
 import ./board { Board, GridLines }
 import ./drawing { foreshortening, path_through }
+import ./finished { Cladding, FarBuildings, Party }
 import ./neighbors { Neighbors, Ropes }
+import ./plans { Plan }
 import ./raising
-import ./scenery { Scenery }
+import ./scenery { Scenery, Terrain }
 import ./timber { RoofPoint, Stone, Timber }
 import ./yard
 
 pub view Scene() {
+  live raised = Plan.all.filter(plan => plan != yard.plan and yard.so_far.award(plan) != :not_yet)
+
   <div id="scene" class="scene" class.building={raising.is_building}>
-    <svg viewBox="-60 -90 1120 1040" role="group" aria-label="The building site">
+    <svg viewBox="-60 -120 1120 1070" role="group" aria-label="The building site">
       <Scenery/>
+      <FarBuildings raised={@raised}/>
+      <Terrain plan={yard.plan}/>
       <Backdrop/>
       for square in yard.plan.stones() key square.name() { <Stone square={square}/> }
       <Timbers/>
@@ -40,7 +46,11 @@ view Backdrop() {
         <path class="as-laid" d={path_through([line.start, line.end()])}/>
       }
     }
-    :hauling | :standing(_) => {}
+    :standing(_) => {
+      <Party plan={yard.plan}/>
+      <Cladding plan={yard.plan}/>
+    }
+    :hauling => {}
   }
 }
 

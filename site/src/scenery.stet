@@ -1,5 +1,6 @@
 // The valley behind the building site. It runs far past the picture's edges, to fill any window.
 import ./drawing { grass_top }
+import ./plans { Plan }
 
 pub view Scenery() {
   <g aria-hidden="true">
@@ -58,4 +59,22 @@ view Tree(x: Int) {
     <circle fill="#5f9450" cx="46" cy="-150" r="56"/>
     <circle fill="#72a65c" cy="-196" r="66"/>
   </g>
+}
+
+// Two of the sites have ground of their own.
+pub view Terrain(plan: Plan) {
+  match plan {
+    :bank_barn => <path
+      fill="#98bf6e"
+      d="M 60 790 Q 330 760 480 660 T 900 545 Q 1150 540 1420 790 Z"
+    />
+    :bridge => {
+      <path
+        fill="#86bcdc"
+        d="M 440 738 Q 400 770 330 800 T 300 960 L 100 2000 H 900 L 700 960 Q 740 850 660 800 T 560 744 Z"
+      />
+      <path class="ripples" d="M 450 790 h 60 M 370 850 h 80 M 550 830 h 70 M 470 905 h 100"/>
+    }
+    else => {}
+  }
 }

@@ -12,6 +12,7 @@ test "the whole game can be played through, for nine ribbons" {
     steps.lay(tab, helpers.solution(building))
     expect steps.raise(tab) == "It holds!"
     expect tab.count(css(".silhouette.ribbon")) == Int(building) + 1
+    expect tab.count(css(".cladding")) == 1 and tab.count(css(".far")) == Int(building)
   }
 
   expect tab.texts(css(".score")) == ["23 letters. That wins the blue ribbon!"]
