@@ -16,7 +16,7 @@ pub view GridLines() {
 pub view Board() {
   var cursor = Square { x: 0, y: rows - 1 }
 
-  // The pointer that's down, and the square where it was last seen.
+  // The pointer that's down, and the square where it went down.
   var held: (Int, Square)? = none
 
   fn press(event: PointerEvent) {
@@ -28,10 +28,7 @@ pub view Board() {
 
   fn move(event: PointerEvent) {
     @cursor = square_under(event)
-    if @held is some((id, last)) and id == event.id and last != @cursor {
-      @held = (id, @cursor)
-      draft.drag(@cursor)
-    }
+    if @held is some((id, from)) and id == event.id { draft.drag(from, @cursor) }
   }
 
   fn release(event: PointerEvent) {

@@ -14,15 +14,14 @@ pub fn Chalk.pressed(self, square: Square) -> Chalk {
   :started(square)
 }
 
-// A drag snaps to the nearest square where a beam could end.
-pub fn Chalk.dragged(self, square: Square) -> Chalk {
-  from = match self {
-    :clear => return :clear
-    :started(start) | :drawn(start, _) => start
+// A drag draws a line of its own, which snaps to the nearest square where a beam could end.
+pub fn Chalk.dragged(self, from: Square, to: Square) -> Chalk {
+  if distance_squared(from, to) <= 2 {
+    // A finger that slips a little, as it presses a line's second end, shouldn't lose that line.
+    return if self is :drawn(start, _) and start != from { self } else { :started(from) }
   }
 
-  if distance_squared(from, square) <= 2 { return :started(from) }
-  end = ends_from(from).min_by(it => distance_squared(it, square)) else return self
+  end = ends_from(from).min_by(it => distance_squared(it, to)) else return self
   Chalk.started(from).pressed(end)
 }
 

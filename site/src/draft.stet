@@ -32,7 +32,7 @@ pub fn press(square: Square) {
   @mark = @mark.pressed(square)
 }
 
-pub fn drag(square: Square) { @mark = @mark.dragged(square) }
+pub fn drag(from: Square, to: Square) { @mark = @mark.dragged(from, to) }
 
 pub fn spell(take text: Text) {
   @typed = text
