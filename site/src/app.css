@@ -23,4 +23,10 @@ h2 { margin: 0; font-size: 1.7rem; color: var(--barn-red) }
   header { padding: 0.25rem 0.75rem }
   h1 { font-size: 1.25rem }
   main { display: block }
+  aside { gap: 0.6rem; padding: 0.6rem 0.75rem 0; overflow: visible }
+  h2 { font-size: 1.3rem }
+
+  /* While a word is being spelled, the grid and the pile both have to fit on the screen. */
+  .spelling hgroup { display: none }
+  .spelling :global(.outcome.ready) { position: static }
 }

@@ -57,7 +57,7 @@ view Page() {
 }
 
 view Sidebar() {
-  <aside>
+  <aside class.spelling={draft.line is not none}>
     <hgroup>
       <h2>"The {yard.plan.title}"</h2>
       if raising.is_building { <p>{plans.advice_for(yard.plan)}</p> }

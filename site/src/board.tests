@@ -68,3 +68,12 @@ test "Escape rubs out the line" {
   tab.press("escape")
   expect tab.count(css(".chalk")) == 0
 }
+
+test "on a phone, the largest pile fits below the grid while a word is spelled" {
+  tab = open_tab("/")
+  tab.resize(390, 844)
+  tab.click("Great Barn")
+  mark(tab, "A1 A4")
+  pile = tab.bounding_box(css(".pile"))
+  expect pile.y + pile.height - tab.bounding_box(css("header")).y <= 844.0
+}

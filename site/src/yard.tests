@@ -75,3 +75,11 @@ test "a taut frame holds, and is called a near thing" {
   steps.lay(tab, "SOIL C1 F4, LOFT F4 I1, SCAR C1 F1, RENT F1 I1")
   expect steps.raise(tab) == "It holds!" and tab.has_text(css(".outcome"), "It's a near thing.")
 }
+
+test "the game can still be played when nothing can be saved" {
+  tab = open_tab("/")
+  tab.set_storage_full(true)
+  tab.click("Hen Coop")
+  steps.lay(tab, helpers.solution(:hen_coop))
+  expect drawn(tab) == "SOILLOFT" and steps.raise(tab) == "It holds!"
+}
