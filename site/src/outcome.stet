@@ -123,7 +123,7 @@ fn remedy(motion: Motion) -> Text {
     }
   }
 
-  "Pegs swivel, so four sides will sag. Cross a corner with a brace, and make a triangle."
+  "Pegs swivel, so any shape with four sides or more can sag. Brace a corner, and make a triangle."
 }
 
 fn listed(names: [Text]) -> Text {

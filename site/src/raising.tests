@@ -96,3 +96,12 @@ test "with reduced motion, the end of the fold is shown without the fall" {
   wait(1s)
   expect meet(drawn_at(tab, "BEAMS", "D5"), Point { x: 695.5, y: 760.0 })
 }
+
+test "a frame that falls off the grid stays in sight on a phone" {
+  tab = open_tab("/")
+  tab.resize(390, 800)
+  tab.set_reduced_motion(true)
+  expect steps.raise(tab) == "It folds!"
+  box = tab.bounding_box(css(".frame"))
+  expect box.x >= 0.0 and box.x + box.width <= 390.0
+}

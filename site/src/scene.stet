@@ -2,6 +2,8 @@
 import ./board { Board, GridLines }
 import ./drawing { foreshortening, path_through }
 import ./finished { Cladding, FarBuildings, Party }
+import ./grid
+import ./motion { Motion }
 import ./neighbors { Neighbors, Ropes }
 import ./plans { Plan }
 import ./raising
@@ -9,11 +11,20 @@ import ./scenery { Scenery, Terrain }
 import ./timber { RoofPoint, Stone, Timber }
 import ./yard
 
+// From any farther away, the edges of the scenery would show.
+const farthest_zoom = 0.45
+
 pub view Scene() {
   live raised = Plan.all.filter(plan => plan != yard.plan and yard.so_far.award(plan) != :not_yet)
+  live zoom = if raising.stage is :folding(motion) { zoom_for(motion) } else { 1.0 }
 
   <div id="scene" class="scene" class.building={raising.is_building}>
-    <svg viewBox="-60 -120 1120 1070" role="group" aria-label="The building site">
+    <svg
+      viewBox="-60 -120 1120 1070"
+      role="group"
+      aria-label="The building site"
+      style.scale="{@zoom}"
+    >
       <Scenery/>
       <FarBuildings raised={@raised}/>
       <Terrain plan={yard.plan}/>
@@ -32,6 +43,21 @@ pub view Scene() {
       }
     </svg>
   </div>
+}
+
+// The view steps back from a frame that falls sideways, so that the fall stays in sight.
+fn zoom_for(motion: Motion) -> F64 {
+  middle = F64(grid.columns - 1) / 2.0
+  var widest = middle
+  for pose in motion.poses {
+    for beam, line in motion.linkage.lines {
+      for end in [line.start, line.end()] {
+        widest = max(widest, (motion.linkage.locate(pose, beam, end).x - middle).abs())
+      }
+    }
+  }
+
+  max(middle / widest, farthest_zoom).round_to(2)
 }
 
 // What goes just behind the frame.
