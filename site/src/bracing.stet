@@ -67,8 +67,6 @@ fn row_for(beam: Int, across: Int, down: Int, turn: Int, width: Size) -> List<In
       total(result, rates, width)
         == across * rates[3 * beam] + down * rates[3 * beam + 1] + turn * rates[3 * beam + 2]
     }
-  } by {
-    total_of_three(result, rates, 3 * beam, width)
   }
 
   var row = List.filled(width, 0)
@@ -76,15 +74,4 @@ fn row_for(beam: Int, across: Int, down: Int, turn: Int, width: Size) -> List<In
   row[3 * beam + 1] = down
   row[3 * beam + 2] = turn
   row
-}
-
-proof fn total_of_three(row: [Int], rates: [Int], first: Int, width: Int) {
-  require 0 <= first, first + 3 <= row.size, 0 <= width <= row.size, rates.size == row.size
-  require every i in 0..row.size { first <= i < first + 3 or row[i] == 0 }
-  claim total(row, rates, width)
-    == (if width > first { row[first] * rates[first] } else { 0 })
-      + (if width > first + 1 { row[first + 1] * rates[first + 1] } else { 0 })
-      + (if width > first + 2 { row[first + 2] * rates[first + 2] } else { 0 })
-
-  if width > 0 { total_of_three(row, rates, first, width - 1) }
 }

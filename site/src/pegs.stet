@@ -21,13 +21,7 @@ pub fn find(beams: [Beam], stones: [Square]) -> List<Peg> {
   }
 
   var pegs = List<Peg>()
-  for beam in 0..beams.size {
-    invariant every peg: Peg {
-      if peg.beam < beam and belongs(peg, beams, stones) { pegs.has(peg) }
-    }
-
-    pegs.append(pegs_of(beam, beams, stones))
-  }
+  for beam in 0..beams.size { pegs.append(pegs_of(beam, beams, stones)) }
 
   pegs
 }
