@@ -6,7 +6,7 @@
   --font-heading: "Iowan Old Style", "Palatino Linotype", Palatino, Georgia, serif;
   --font-letters: Rockwell, "Roboto Slab", "DejaVu Serif", Georgia, serif;
   --font-size: 15px;
-  --secondary: #f2e6cc;
+  --secondary: light-dark(#f5e9cf, #2b2118);
   --paper: #fbf4e4;
   --ink: #3d2a1a;
   --wood: #ecc68b;
