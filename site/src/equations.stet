@@ -4,6 +4,8 @@
 // Two products of numbers this large can be added without overflow.
 const largest_coefficient = 2_000_000_000
 
+pub data TooLarge {}
+
 // What the first `width` terms of an equation add up to.
 pub spec fn total(row: [Int], unknowns: [Int], width: Int) -> Int {
   if width <= 0 or width > row.size or width > unknowns.size { return 0 }
@@ -26,12 +28,7 @@ pub fn force_zero(rows: [List<Int>], width: Size) -> Bool {
 
   if width == 0 { return true }
   last = width - 1
-  pivot = rows.filter(row => row[last] != 0).min_by(row => row[last].abs()) else return false
-  rest = rows.filter_map(row => eliminate(row, pivot, last))
-  prove every unknowns: List<Int> {
-    if solves(unknowns, rows, width) { solves(unknowns, rest, last) }
-  }
-
+  pivot = pivot_for(rows, last) else return false
   prove every unknowns: List<Int> {
     if unknowns.size >= last and every i in 0..last { unknowns[i] == 0 } {
       total(pivot, unknowns, last) == 0
@@ -40,7 +37,60 @@ pub fn force_zero(rows: [List<Int>], width: Size) -> Bool {
     total_of_zeros(pivot, unknowns, last)
   }
 
-  force_zero(rest, last)
+  force_zero(without_last(rows, pivot, last), last)
+}
+
+// Equations that follow from these, and have only the first `kept` of their unknowns.
+pub fn consequences(rows: [List<Int>], width: Size, kept: Size) -> List<List<Int>> {
+  require kept <= width, every row in rows { row.size == width }
+  claim every row in result { row.size == kept }
+  claim every unknowns: List<Int> {
+    if solves(unknowns, rows, width) { solves(unknowns, result, kept) }
+  }
+
+  if width == kept { return rows.filter(row => row.any(it => it != 0)) }
+  last = width - 1
+
+  // If no equation has the last unknown, then any of them will do as the pivot.
+  pivot = pivot_for(rows, last) else (rows.first() else return [])
+  consequences(without_last(rows, pivot, last), last, kept)
+}
+
+// The fewest solutions from which all the others can be made, by scaling and adding them.
+pub fn solutions(rows: [List<Int>], width: Size) -> List<List<Int>> fails TooLarge {
+  require every row in rows { row.size == width }
+
+  if width == 0 { return [] }
+  last = width - 1
+  pivot = pivot_for(rows, last) else {
+    others = solutions(rows.map(row => row[..last].list()), last)
+    return others.map(other => other + [0]) + [List.filled(last, 0) + [1]]
+  }
+
+  rest = rows.map(row => eliminate(row, pivot, last) else fail TooLarge {})
+  only_last = List.filled(last, 0) + [1]
+  solutions(rest, last)
+    .map(other => blend(other + [0], pivot[last], only_last, -dot(pivot[..last], other)))
+}
+
+// The simplest of the equations that have this unknown.
+fn pivot_for(rows: [List<Int>], unknown: Size) -> List<Int>? {
+  require every row in rows { unknown < row.size }
+  claim if result is some(pivot) { rows.has(pivot) and pivot[unknown] != 0 }
+
+  rows.filter(row => row[unknown] != 0).min_by(row => row[unknown].abs())
+}
+
+fn without_last(rows: [List<Int>], pivot: [Int], last: Size) -> List<List<Int>> {
+  require pivot.size == last + 1, every row in rows { row.size == last + 1 }
+  claim every row in result { row.size == last }
+  claim every unknowns: List<Int> {
+    if solves(unknowns, rows, last + 1) and total(pivot, unknowns, last + 1) == 0 {
+      solves(unknowns, result, last)
+    }
+  }
+
+  rows.filter_map(row => eliminate(row, pivot, last))
 }
 
 // An equation that follows from these two, and leaves out the last unknown.
@@ -56,6 +106,7 @@ fn eliminate(row: [Int], pivot: [Int], last: Size) -> List<Int>? {
     }
   }
 
+  if row[last] == 0 { return row[..last] }
   if is_too_large(row) or is_too_large(pivot) { return none }
   in_lowest_terms(combine(row, pivot[last], pivot, -row[last], last))
 }
@@ -74,6 +125,27 @@ pub fn combine(a: [Int], times_a: Int, b: [Int], times_b: Int, width: Size) -> L
   }
 
   List.filled_by(width, i => times_a * a[i] + times_b * b[i])
+}
+
+// Like `combine`, for when only the direction of the answer matters.
+pub fn blend(a: [Int], times_a: Int, b: [Int], times_b: Int) -> List<Int> fails TooLarge {
+  require a.size == b.size
+
+  if is_too_large(a) or is_too_large(b) or is_too_large([times_a, times_b]) { fail TooLarge {} }
+  in_lowest_terms(combine(a, times_a, b, times_b, a.size))
+}
+
+pub fn dot(row: [Int], unknowns: [Int]) -> Int fails TooLarge {
+  require row.size == unknowns.size
+  claim if succeeds { result == total(row, unknowns, row.size) }
+
+  var sum = 0
+  for i in 0..row.size {
+    term = row[i].checked_mul(unknowns[i]) else fail TooLarge {}
+    sum = sum.checked_add(term) else fail TooLarge {}
+  }
+
+  sum
 }
 
 fn in_lowest_terms(row: [Int]) -> List<Int> {

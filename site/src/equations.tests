@@ -16,3 +16,26 @@ test "three equations force zero just when their determinant isn't zero" (m: [Sm
 test "numbers that are too large give the cautious answer" {
   expect not force_zero([[1, 3_000_000_000], [5_000_000_000, 7_000_000_000]], 2)
 }
+
+test "leaving out an unknown leaves what follows for the others" {
+  expect consequences([[1, 0, 1], [0, 2, 1]], 3, 2) == [[-1, 2]]
+  expect consequences([[1, 0, 1], [2, 0, 2]], 3, 2).is_empty()
+  expect consequences([[1, 3, 0]], 3, 2) == [[1, 3]]
+}
+
+test "the solutions solve the equations, and none is missing or spare" (m: List<[Small; 5]>) {
+  rows = m.map(row => row[..].map(it => Int(it)))
+  found = solutions(rows, 5)
+  expect found.all(solution => rows.all(row => dot(row, solution) == 0))
+
+  // A solution that's at right angles to all of these would be a new one.
+  expect force_zero(rows + found, 5)
+  for i in 0..found.size { expect not force_zero(rows + found[..i] + found[i + 1..], 5) }
+}
+
+test "numbers that are too large are refused, and don't overflow" {
+  huge = [3_000_000_000, 5_000_000_000]
+  expect solutions([huge, [1, 7_000_000_000]], 2) fails TooLarge {}
+  expect dot(huge, huge) fails TooLarge {}
+  expect blend(huge, 5_000_000_000, huge, 1) fails TooLarge {}
+}
