@@ -2,7 +2,7 @@
 //
 // A beam's motion at an instant has three rates: it slides across, it slides down and it turns. So
 // a frame's motion is a list with three numbers for each beam, and each peg is two equations.
-import ./equations { combine, total }
+import ./equations { Numbers, combine, total }
 import ./grid { Square }
 import ./pegs { Peg }
 
@@ -30,11 +30,11 @@ pub fn is_braced(beam_count: Size, joints: [Peg]) -> Bool {
   require every peg in joints { is_among(peg, beam_count) }
 
   // The only way for a braced frame to keep all of its pegs is to stay still.
-  claim every rates: List<Int> {
+  claim every rates: Numbers {
     if result
-        and rates.size == 3 * beam_count
-        and every peg in joints { keeps(rates, peg, beam_count) } {
-      every rate in rates { rate == 0 }
+        and rates.all.size == 3 * beam_count
+        and every peg in joints { keeps(rates.all, peg, beam_count) } {
+      every rate in rates.all { rate == 0 }
     }
   }
 
@@ -44,8 +44,8 @@ pub fn is_braced(beam_count: Size, joints: [Peg]) -> Bool {
 fn equations_of(peg: Peg, beam_count: Size) -> List<List<Int>> {
   require is_among(peg, beam_count)
   claim every row in result { row.size == 3 * beam_count }
-  claim every rates: List<Int> {
-    if keeps(rates, peg, beam_count) { equations.solves(rates, result, 3 * beam_count) }
+  claim every rates: Numbers {
+    if keeps(rates.all, peg, beam_count) { equations.solves(rates.all, result, 3 * beam_count) }
   }
 
   width = 3 * beam_count
@@ -62,10 +62,10 @@ fn equations_of(peg: Peg, beam_count: Size) -> List<List<Int>> {
 fn row_for(beam: Int, across: Int, down: Int, turn: Int, width: Size) -> List<Int> {
   require 0 <= beam, 3 * beam + 3 <= width
   claim result.size == width
-  claim every rates: List<Int> {
-    if rates.size == width {
-      total(result, rates, width)
-        == across * rates[3 * beam] + down * rates[3 * beam + 1] + turn * rates[3 * beam + 2]
+  claim every rates: Numbers {
+    if rates.all.size == width {
+      total(result, rates.all, width)
+        == across * rates.all[3 * beam] + down * rates.all[3 * beam + 1] + turn * rates.all[3 * beam + 2]
     }
   }
 

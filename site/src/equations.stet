@@ -6,6 +6,9 @@ const largest_coefficient = 2_000_000_000
 
 pub data TooLarge {}
 
+// Whole numbers of any size, where a plain list's would stop at 64 bits.
+pub spec data Numbers { all: List<Int> }
+
 // What the first `width` terms of an equation add up to.
 pub spec fn total(row: [Int], unknowns: [Int], width: Int) -> Int {
   if width <= 0 or width > row.size or width > unknowns.size { return 0 }
@@ -20,21 +23,21 @@ pub spec fn solves(unknowns: [Int], rows: [List<Int>], width: Int) -> Bool {
 // last unknown to the first. If the numbers grow too large, it may answer false when it isn't sure.
 pub fn force_zero(rows: [List<Int>], width: Size) -> Bool {
   require every row in rows { row.size == width }
-  claim every unknowns: List<Int> {
-    if result and solves(unknowns, rows, width) {
-      every i in 0..width { unknowns[i] == 0 }
+  claim every unknowns: Numbers {
+    if result and solves(unknowns.all, rows, width) {
+      every i in 0..width { unknowns.all[i] == 0 }
     }
   }
 
   if width == 0 { return true }
   last = width - 1
   pivot = pivot_for(rows, last) else return false
-  prove every unknowns: List<Int> {
-    if unknowns.size >= last and every i in 0..last { unknowns[i] == 0 } {
-      total(pivot, unknowns, last) == 0
+  prove every unknowns: Numbers {
+    if unknowns.all.size >= last and every i in 0..last { unknowns.all[i] == 0 } {
+      total(pivot, unknowns.all, last) == 0
     }
   } by {
-    total_of_zeros(pivot, unknowns, last)
+    total_of_zeros(pivot, unknowns.all, last)
   }
 
   force_zero(without_last(rows, pivot, last), last)
@@ -44,8 +47,8 @@ pub fn force_zero(rows: [List<Int>], width: Size) -> Bool {
 pub fn consequences(rows: [List<Int>], width: Size, kept: Size) -> List<List<Int>> {
   require kept <= width, every row in rows { row.size == width }
   claim every row in result { row.size == kept }
-  claim every unknowns: List<Int> {
-    if solves(unknowns, rows, width) { solves(unknowns, result, kept) }
+  claim every unknowns: Numbers {
+    if solves(unknowns.all, rows, width) { solves(unknowns.all, result, kept) }
   }
 
   if width == kept { return rows.filter(row => row.any(it => it != 0)) }
@@ -84,9 +87,9 @@ fn pivot_for(rows: [List<Int>], unknown: Size) -> List<Int>? {
 fn without_last(rows: [List<Int>], pivot: [Int], last: Size) -> List<List<Int>> {
   require pivot.size == last + 1, every row in rows { row.size == last + 1 }
   claim every row in result { row.size == last }
-  claim every unknowns: List<Int> {
-    if solves(unknowns, rows, last + 1) and total(pivot, unknowns, last + 1) == 0 {
-      solves(unknowns, result, last)
+  claim every unknowns: Numbers {
+    if solves(unknowns.all, rows, last + 1) and total(pivot, unknowns.all, last + 1) == 0 {
+      solves(unknowns.all, result, last)
     }
   }
 
@@ -97,11 +100,11 @@ fn without_last(rows: [List<Int>], pivot: [Int], last: Size) -> List<List<Int>> 
 fn eliminate(row: [Int], pivot: [Int], last: Size) -> List<Int>? {
   require row.size == last + 1, pivot.size == last + 1
   claim if result is some(rest) {
-    rest.size == last and every unknowns: List<Int> {
-      if unknowns.size > last
-          and total(row, unknowns, last + 1) == 0
-          and total(pivot, unknowns, last + 1) == 0 {
-        total(rest, unknowns, last) == 0
+    rest.size == last and every unknowns: Numbers {
+      if unknowns.all.size > last
+          and total(row, unknowns.all, last + 1) == 0
+          and total(pivot, unknowns.all, last + 1) == 0 {
+        total(rest, unknowns.all, last) == 0
       }
     }
   }
@@ -117,11 +120,11 @@ fn is_too_large(row: [Int]) -> Bool { row.any(it => it.abs() > largest_coefficie
 pub fn combine(a: [Int], times_a: Int, b: [Int], times_b: Int, width: Size) -> List<Int> {
   require a.size >= width, b.size >= width
   claim result.size == width
-  claim every unknowns: List<Int> {
-    total(result, unknowns, width)
-      == times_a * total(a, unknowns, width) + times_b * total(b, unknowns, width)
+  claim every unknowns: Numbers {
+    total(result, unknowns.all, width)
+      == times_a * total(a, unknowns.all, width) + times_b * total(b, unknowns.all, width)
   } by {
-    total_is_linear(result, a, times_a, b, times_b, unknowns, width)
+    total_is_linear(result, a, times_a, b, times_b, unknowns.all, width)
   }
 
   List.filled_by(width, i => times_a * a[i] + times_b * b[i])
@@ -150,8 +153,8 @@ pub fn dot(row: [Int], unknowns: [Int]) -> Int fails TooLarge {
 
 fn in_lowest_terms(row: [Int]) -> List<Int> {
   claim result.size == row.size
-  claim every unknowns: List<Int> {
-    if total(row, unknowns, row.size) == 0 { total(result, unknowns, row.size) == 0 }
+  claim every unknowns: Numbers {
+    if total(row, unknowns.all, row.size) == 0 { total(result, unknowns.all, row.size) == 0 }
   }
 
   var divisor = 0
@@ -159,10 +162,10 @@ fn in_lowest_terms(row: [Int]) -> List<Int> {
   if divisor <= 1 or row.any(it => it % divisor != 0) { return row }
 
   lowest = row.map(it => it / divisor)
-  prove every unknowns: List<Int> {
-    total(row, unknowns, row.size) == divisor * total(lowest, unknowns, row.size)
+  prove every unknowns: Numbers {
+    total(row, unknowns.all, row.size) == divisor * total(lowest, unknowns.all, row.size)
   } by {
-    total_is_linear(row, lowest, divisor, lowest, 0, unknowns, row.size)
+    total_is_linear(row, lowest, divisor, lowest, 0, unknowns.all, row.size)
   }
 
   lowest
