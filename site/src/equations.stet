@@ -19,6 +19,13 @@ pub spec fn solves(unknowns: [Int], rows: [List<Int>], width: Int) -> Bool {
   unknowns.size >= width and every row in rows { total(row, unknowns, width) == 0 }
 }
 
+// Every solution of the rows solves this one too.
+pub spec fn follows(row: [Int], rows: [List<Int>], width: Int) -> Bool {
+  row.size == width and every unknowns: Numbers {
+    if solves(unknowns.all, rows, width) { total(row, unknowns.all, width) == 0 }
+  }
+}
+
 // Whether the only solution is for every unknown to be zero. This is Gaussian elimination, from the
 // last unknown to the first. If the numbers grow too large, it may answer false when it isn't sure.
 pub fn force_zero(rows: [List<Int>], width: Size) -> Bool {
@@ -133,6 +140,13 @@ pub fn combine(a: [Int], times_a: Int, b: [Int], times_b: Int, width: Size) -> L
 // Like `combine`, for when only the direction of the answer matters.
 pub fn blend(a: [Int], times_a: Int, b: [Int], times_b: Int) -> List<Int> fails TooLarge {
   require a.size == b.size
+  claim if succeeds {
+    result.size == a.size and every unknowns: Numbers {
+      if total(a, unknowns.all, a.size) == 0 and total(b, unknowns.all, a.size) == 0 {
+        total(result, unknowns.all, a.size) == 0
+      }
+    }
+  }
 
   if is_too_large(a) or is_too_large(b) or is_too_large([times_a, times_b]) { fail TooLarge {} }
   in_lowest_terms(combine(a, times_a, b, times_b, a.size))
@@ -190,7 +204,7 @@ proof fn total_is_linear(
   }
 }
 
-proof fn total_of_zeros(row: [Int], unknowns: [Int], width: Int) {
+pub proof fn total_of_zeros(row: [Int], unknowns: [Int], width: Int) {
   require 0 <= width <= unknowns.size, every i in 0..width { unknowns[i] == 0 }
   claim total(row, unknowns, width) == 0
 
