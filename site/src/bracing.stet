@@ -7,7 +7,7 @@ import ./grid { Square }
 import ./pegs { Peg }
 
 // How fast a beam moves across and down, where it passes through a square.
-spec fn velocity(rates: [Int], beam: Int, square: Square) -> (Int, Int) {
+pub spec fn velocity(rates: [Int], beam: Int, square: Square) -> (Int, Int) {
   require 0 <= beam, 3 * beam + 3 <= rates.size
 
   turn = rates[3 * beam + 2]
@@ -15,33 +15,47 @@ spec fn velocity(rates: [Int], beam: Int, square: Square) -> (Int, Int) {
 }
 
 // The two things that a peg joins move together there. A stone doesn't move at all.
-spec fn keeps(rates: [Int], peg: Peg, beam_count: Int) -> Bool {
+pub spec fn keeps(rates: [Int], peg: Peg, beam_count: Int) -> Bool {
   rates.size == 3 * beam_count and is_among(peg, beam_count) and match peg.other {
     some(other) => velocity(rates, peg.beam, peg.square) == velocity(rates, other, peg.square)
     none => velocity(rates, peg.beam, peg.square) == (0, 0)
   }
 }
 
+pub spec fn keeps_all(rates: [Int], joints: [Peg], beam_count: Int) -> Bool {
+  rates.size == 3 * beam_count and every peg in joints { keeps(rates, peg, beam_count) }
+}
+
 pub fn is_among(peg: Peg, beam_count: Int) -> Bool {
   0 <= peg.beam < beam_count and 0 <= (peg.other else 0) < beam_count
 }
 
-pub fn is_braced(beam_count: Size, joints: [Peg]) -> Bool {
-  require every peg in joints { is_among(peg, beam_count) }
-
-  // The only way for a braced frame to keep all of its pegs is to stay still.
-  claim every rates: Numbers {
-    if result
-        and rates.all.size == 3 * beam_count
-        and every peg in joints { keeps(rates.all, peg, beam_count) } {
-      every rate in rates.all { rate == 0 }
-    }
+// The only way for a braced frame to keep all of its pegs is to stay still.
+pub spec fn cannot_begin(beam_count: Int, joints: [Peg]) -> Bool {
+  every rates: Numbers {
+    if keeps_all(rates.all, joints, beam_count) { every rate in rates.all { rate == 0 } }
   }
-
-  equations.force_zero(joints.flat_map(peg => equations_of(peg, beam_count)), 3 * beam_count)
 }
 
-fn equations_of(peg: Peg, beam_count: Size) -> List<List<Int>> {
+pub fn is_braced(beam_count: Size, joints: [Peg]) -> Bool {
+  require every peg in joints { is_among(peg, beam_count) }
+  claim if result { cannot_begin(beam_count, joints) }
+
+  equations.force_zero(rate_rows(beam_count, joints), 3 * beam_count)
+}
+
+// What the pegs say about the rates.
+pub fn rate_rows(beam_count: Size, joints: [Peg]) -> List<List<Int>> {
+  require every peg in joints { is_among(peg, beam_count) }
+  claim every row in result { row.size == 3 * beam_count }
+  claim every rates: Numbers {
+    if keeps_all(rates.all, joints, beam_count) { equations.solves(rates.all, result, 3 * beam_count) }
+  }
+
+  joints.flat_map(peg => equations_of(peg, beam_count))
+}
+
+pub fn equations_of(peg: Peg, beam_count: Size) -> List<List<Int>> {
   require is_among(peg, beam_count)
   claim every row in result { row.size == 3 * beam_count }
   claim every rates: Numbers {
@@ -59,7 +73,7 @@ fn equations_of(peg: Peg, beam_count: Size) -> List<List<Int>> {
 }
 
 // A row that weighs one beam's three rates, and ignores every other beam.
-fn row_for(beam: Int, across: Int, down: Int, turn: Int, width: Size) -> List<Int> {
+pub fn row_for(beam: Int, across: Int, down: Int, turn: Int, width: Size) -> List<Int> {
   require 0 <= beam, 3 * beam + 3 <= width
   claim result.size == width
   claim every rates: Numbers {
