@@ -33,7 +33,9 @@ pub fn is_among(peg: Peg, beam_count: Int) -> Bool {
 // The only way for a braced frame to keep all of its pegs is to stay still.
 pub spec fn cannot_begin(beam_count: Int, joints: [Peg]) -> Bool {
   every rates: Numbers {
-    if keeps_all(rates.all, joints, beam_count) { every rate in rates.all { rate == 0 } }
+    if keeps_all(rates.all, joints, beam_count) {
+      every rate in rates.all { rate == 0 }
+    }
   }
 }
 
@@ -49,7 +51,9 @@ pub fn rate_rows(beam_count: Size, joints: [Peg]) -> List<List<Int>> {
   require every peg in joints { is_among(peg, beam_count) }
   claim every row in result { row.size == 3 * beam_count }
   claim every rates: Numbers {
-    if keeps_all(rates.all, joints, beam_count) { equations.solves(rates.all, result, 3 * beam_count) }
+    if keeps_all(rates.all, joints, beam_count) {
+      equations.solves(rates.all, result, 3 * beam_count)
+    }
   }
 
   joints.flat_map(peg => equations_of(peg, beam_count))
@@ -79,7 +83,9 @@ pub fn row_for(beam: Int, across: Int, down: Int, turn: Int, width: Size) -> Lis
   claim every rates: Numbers {
     if rates.all.size == width {
       total(result, rates.all, width)
-        == across * rates.all[3 * beam] + down * rates.all[3 * beam + 1] + turn * rates.all[3 * beam + 2]
+        == across * rates.all[3 * beam]
+          + down * rates.all[3 * beam + 1]
+          + turn * rates.all[3 * beam + 2]
     }
   }
 

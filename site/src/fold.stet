@@ -16,12 +16,12 @@ const resting_speed = 0.001
 const gust = Placement { shift: Point { x: 0.0006 }, turn: 0.0001 }
 
 // Given one way in which a frame can move, returns the way that it falls.
-pub fn fall(sway: Motion) -> Motion {
+pub fn fall(sway: Motion, welded: Linkage) -> Motion {
   claim identical(result.linkage, sway.linkage)
 
   // If the gust doesn't find the way down, the start of the sway may.
   for head_start in [1, min(4, sway.poses.size)] {
-    poses = tumble(sway.linkage, sway.poses[..head_start])
+    poses = tumble(welded, sway.poses[..head_start])
     if Motion.checked(sway.linkage, poses) is some(motion) { return motion }
   }
 

@@ -71,6 +71,20 @@ test "only the loose beam is blamed" {
     == ["Every peg held, but SON could still move.", advice]
 }
 
+test "a beam that swings from a taut frame brings it down" {
+  tab = open_tab("/")
+  tab.click("Goat Shed")
+  steps.lay(tab, "VEND H4 H1, SABERS D6 D1, ACE F5 H3, AHA D5 F5, RUM D2 F2, BLOC D4 G4, MEN F2 H2")
+  steps.lay(tab, "ITS B6 D6")
+  expect steps.raise(tab) == "It folds!"
+  expect tab.texts(css(".moved, blockquote"))
+    == ["Every peg held, but ITS could still move.", "“ITS has only one peg, and swings on it.”"]
+
+  tab.click("Back to work")
+  tab.click("Take down ITS B6 D6")
+  expect steps.raise(tab) == "It holds!"
+}
+
 test "a frame can't be raised until it reaches every roof point" {
   tab = open_tab("/")
   tab.click("Take down STRAW H5 H1")

@@ -6,6 +6,7 @@ import random
 import ./motion { Motion, longest_step }
 import ./pose { Linkage, Placement, Point, Pose }
 import ./settle { settle }
+import ./welding { Welded }
 
 // A beam has to give by this many radians. One in a taut frame gives a hair, within the slack that
 // pegs have for rounding, and that mustn't count.
@@ -16,13 +17,13 @@ const steps = 30
 // either way. So each lean is tried a few times, with a different shake to break the tie.
 const shakes = 3
 
-pub fn find(linkage: Linkage) -> Motion? {
-  claim if result is some(motion) { identical(motion.linkage, linkage) }
+pub fn find(welded: Welded) -> Motion? {
+  claim if result is some(motion) { identical(motion.linkage, welded.laid) }
 
   for shake in 0..=shakes {
-    for beam in 0..linkage.lines.size {
+    for beam in 0..welded.laid.lines.size {
       for turn in [full_lean, -full_lean] {
-        if lean_on(linkage, beam, turn, shake) is some(motion) { return motion }
+        if lean_on(welded, beam, turn, shake) is some(motion) { return motion }
       }
     }
   }
@@ -31,9 +32,10 @@ pub fn find(linkage: Linkage) -> Motion? {
 }
 
 // Turns one beam a little at a time, and lets the rest of the frame follow.
-fn lean_on(linkage: Linkage, beam: Int, turn: F64, shake: Int) -> Motion? {
-  claim if result is some(motion) { identical(motion.linkage, linkage) }
+fn lean_on(welded: Welded, beam: Int, turn: F64, shake: Int) -> Motion? {
+  claim if result is some(motion) { identical(motion.linkage, welded.laid) }
 
+  linkage = welded.linkage()
   var poses: List<Pose> = [linkage.as_laid()]
   for step in 1..=steps {
     guess = if step == 1 and shake > 0 { shaken(linkage, shake) } else { poses[step - 1] }
@@ -43,7 +45,7 @@ fn lean_on(linkage: Linkage, beam: Int, turn: F64, shake: Int) -> Motion? {
     poses.push(pose)
   }
 
-  Motion.checked(linkage, poses)
+  Motion.checked(welded.laid, poses)
 }
 
 // The seed is fixed, so that a frame always gets the same verdict.

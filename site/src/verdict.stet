@@ -4,6 +4,7 @@ import ./fold
 import ./motion { Motion }
 import ./pose { Linkage }
 import ./sway
+import ./welding { Welded }
 
 pub type Verdict =
   | braced
@@ -17,6 +18,7 @@ pub fn judge(linkage: Linkage) -> Verdict {
   claim (result is :braced) == bracing.is_braced(linkage.lines.size, linkage.joints)
 
   if bracing.is_braced(linkage.lines.size, linkage.joints) { return :braced }
-  first_give = sway.find(linkage) else return :taut
-  :loose(fold.fall(first_give))
+  welded = Welded.of(linkage)
+  first_give = sway.find(welded) else return :taut
+  :loose(fold.fall(first_give, welded.linkage()))
 }

@@ -54,6 +54,20 @@ test "a loose part is found beside a taut one" {
   expect verdict_on("G7 G1, G4 I2, B7 G2, C1 I1, C6 C1, E4 E1", "C1 E1 G1 I1") == "loose"
 }
 
+// The search once stalled on their taut parts, and so both of these stood.
+test "a part that swings on one peg is found, however nearly the rest can move" {
+  expect verdict_on("H4 H1, D6 D1, F5 H3, D5 F5, D2 F2, D4 G4, F2 H2, B6 D6", "D1 H1") == "loose"
+
+  shape = "A6 F1, K4 K1, D6 D3, G4 K4, D3 D1, A3 D3, H3 K3, B3 D1, D4 G4, E2 K2, D3 H3, D4 J4"
+  expect verdict_on(shape, "A1 F1 K1") == "loose"
+}
+
+// The last line can turn a long way before any peg is a billionth of a square out.
+test "a long chain of taut lines isn't failed for a motion that rounding would allow" {
+  shape = "A8 C8, C8 E8, C8 C6, C6 C4, C6 E6, E6 G6, E6 E4, E4 E2, E4 G4, G4 I4"
+  expect verdict_on(shape, "A8 E8 C4 G6 E2 I4") == "taut"
+}
+
 // Its pegs pull apart by only the fourth power of the lean.
 test "a frame that very nearly moves stands, until a loose beam is hung on it" {
   shape = "H3 H1, B1 D1, A3 C1, C1 I7, D2 H2, F4 F2, B2 D2, H6 H3, B2 H2"

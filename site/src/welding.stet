@@ -1,0 +1,114 @@
+// Finds the parts of a frame that are stuck, and welds each into one piece with extra pegs.
+//
+// A taut line that hangs from another only shows as stuck once the first is welded. The welds also
+// keep a search for a motion away from the taut parts, where it would stall.
+import ./bracing
+import ./equations { TooLarge }
+import ./locking
+import ./pegs { Peg }
+import ./pose { Linkage }
+
+// Some beams, as seen from another beam, or from the ground if there's no `base`.
+pub data Part { base: Int?, beams: List<Int> } where not (base is some(beam) and beams.has(beam))
+
+// A part, and the pegs that it was tested with.
+pub data Trial { part: Part, joints: List<Peg> }
+
+pub type Welded { pub readonly laid: Linkage, pub readonly joints: List<Peg>, stuck: List<Trial> }
+  claim every peg in @joints { is_sound(peg, @laid, @stuck) }
+  // Each part is stuck by its own pegs and by earlier welds, with no help from the other beams.
+  claim every i, trial in @stuck {
+    is_fair(trial, @laid, @stuck[..i]) and locking.cannot_go_on(@laid.lines.size, trial.joints)
+  }
+
+// The peg is one of the frame's own, or else it holds a stuck part to its base.
+spec fn is_sound(peg: Peg, laid: Linkage, stuck: [Trial]) -> Bool {
+  laid.joints.has(peg) or any trial in stuck {
+    trial.part.beams.has(peg.beam) and peg.other == trial.part.base
+  }
+}
+
+// Any peg in one of the part's beams is sound, and joins it to another of them or to their base.
+spec fn is_fair(trial: Trial, laid: Linkage, earlier: [Trial]) -> Bool {
+  every peg in trial.joints {
+    if trial.part.beams.has(peg.beam)
+        or (peg.other is some(other) and trial.part.beams.has(other)) {
+      is_sound(peg, laid, earlier) and trial.part.has(peg.beam) and trial.part.has(peg.other)
+    }
+  }
+}
+
+pub fn Welded.of(laid: Linkage) -> Welded {
+  claim result.laid == laid
+
+  whole = Part { base: none, beams: List.filled_by(laid.lines.size, beam => Int(beam)) }
+  var welded = Welded { laid, joints: laid.joints, stuck: [] }
+  loop {
+    part = (find_stuck(whole, welded.linkage()) catch _ { break }) else break
+    if not (welded.weld(part) catch _ { false }) { break }
+  }
+
+  welded
+}
+
+pub fn Welded.linkage(self) -> Linkage { Linkage { lines: @laid.lines, joints: @joints } }
+
+// The search only proposes a part, and this decides.
+fn Welded.weld(edit self, part: Part) -> Bool fails TooLarge {
+  claim @laid == old @laid
+
+  trial = Trial { part, joints: part.alone(@linkage()) }
+  if not locking.is_locked(@laid.lines.size, trial.joints) { return false }
+  @joints.append(part.welds(@laid))
+  @stuck.push(trial)
+  true
+}
+
+// Looks within a part for one that's stuck. One that's braced as well doesn't need a weld.
+fn find_stuck(part: Part, linkage: Linkage) -> Part? fails TooLarge {
+  (beam_count, joints) = (linkage.lines.size, part.alone(linkage))
+  if part.beams.size < 2 or bracing.is_braced(beam_count, joints) { return none }
+  ways = locking.open_ways(beam_count, joints)
+  if ways.is_empty() { return part }
+
+  // Beams can only be stuck to each other if they have the same rates, whichever way they go.
+  for rates, beams in part.beams.group_by(
+    beam => ways.flat_map(way => way[3 * beam..3 * beam + 3].list())
+  ) {
+    is_still = rates.all(rate => rate == 0)
+    smaller = if is_still {
+      Part { base: part.base, beams }
+    } else {
+      Part { base: beams[0], beams: beams[1..] }
+    }
+
+    if find_stuck(smaller, linkage) is some(stuck) { return stuck }
+  }
+
+  none
+}
+
+// The part's own pegs, and others that keep the rest of the frame still and out of its way.
+fn Part.alone(self, linkage: Linkage) -> List<Peg> {
+  claim every peg in result {
+    (linkage.joints.has(peg) and @has(peg.beam) and @has(peg.other))
+      or (not @beams.has(peg.beam) and peg.other is none)
+  }
+
+  others =
+    List.filled_by(linkage.lines.size, beam => Int(beam)).filter(beam => not @beams.has(beam))
+  linkage.joints.filter(peg => @has(peg.beam) and @has(peg.other))
+    + Part { base: none, beams: others }.welds(linkage)
+}
+
+// Pegs that hold both ends of each beam to the base.
+fn Part.welds(self, linkage: Linkage) -> List<Peg> {
+  claim every peg in result { @beams.has(peg.beam) and peg.other == @base }
+
+  @beams.flat_map(beam => [
+    Peg { square: linkage.lines[beam].start, beam, other: @base },
+    Peg { square: linkage.lines[beam].end(), beam, other: @base },
+  ])
+}
+
+fn Part.has(self, body: Int?) -> Bool { body == @base or (body is some(beam) and @beams.has(beam)) }
