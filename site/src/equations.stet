@@ -210,3 +210,22 @@ pub proof fn total_of_zeros(row: [Int], unknowns: [Int], width: Int) {
 
   if width > 0 { total_of_zeros(row, unknowns, width - 1) }
 }
+
+pub proof fn total_of_difference(
+  row: [Int],
+  difference: [Int],
+  a: [Int],
+  times_a: Int,
+  b: [Int],
+  times_b: Int,
+  width: Int,
+) {
+  require 0 <= width <= difference.size, width <= a.size, width <= b.size
+  require every i in 0..width { difference[i] == times_a * a[i] - times_b * b[i] }
+  claim total(row, difference, width)
+    == times_a * total(row, a, width) - times_b * total(row, b, width)
+
+  if width > 0 {
+    total_of_difference(row, difference, a, times_a, b, times_b, width - 1)
+  }
+}

@@ -77,7 +77,7 @@ pub fn pull_rows(beam_count: Size, joints: [Peg]) -> List<List<Int>> {
   }
 
   width = 3 * beam_count
-  rows = joints.flat_map(peg => equations_of(peg, beam_count))
+  rows = change_rows(beam_count, joints)
   about_pulls = equations.consequences(rows, 2 * width, width)
   prove every pulls: Numbers {
     every changes: Numbers {
@@ -98,13 +98,29 @@ pub fn pull_rows(beam_count: Size, joints: [Peg]) -> List<List<Int>> {
 }
 
 // The unknowns are all the pulls, and then all the changes.
+pub fn change_rows(beam_count: Size, joints: [Peg]) -> List<List<Int>> {
+  require every peg in joints { is_among(peg, beam_count) }
+  claim every row in result { row.size == 6 * beam_count }
+  claim every pulls: Numbers {
+    every changes: Numbers {
+      if pulls.all.size == 3 * beam_count and changes.all.size == 3 * beam_count {
+        all_keep_up(changes.all, pulls.all, joints, beam_count)
+          == solves(pulls.all + changes.all, result, 6 * beam_count)
+      }
+    }
+  }
+
+  joints.flat_map(peg => equations_of(peg, beam_count))
+}
+
 fn equations_of(peg: Peg, beam_count: Size) -> List<List<Int>> {
   require is_among(peg, beam_count)
   claim every row in result { row.size == 6 * beam_count }
   claim every pulls: Numbers {
     every changes: Numbers {
-      if keeps_up(changes.all, pulls.all, peg, beam_count) {
-        solves(pulls.all + changes.all, result, 6 * beam_count)
+      if pulls.all.size == 3 * beam_count and changes.all.size == 3 * beam_count {
+        keeps_up(changes.all, pulls.all, peg, beam_count)
+          == solves(pulls.all + changes.all, result, 6 * beam_count)
       }
     }
   }

@@ -188,10 +188,10 @@ proof fn one_more_direction(
   }
 
   prove every row in rows { total(row, across.all, width) == 0 } by {
-    total_of_difference(row, across.all, unknowns, height, direction, along, width)
+    equations.total_of_difference(row, across.all, unknowns, height, direction, along, width)
   }
 
-  total_of_difference(slope, across.all, unknowns, height, direction, along, width)
+  equations.total_of_difference(slope, across.all, unknowns, height, direction, along, width)
   squares_of_difference(weights, slope, across.all, unknowns, height, direction, along, width)
   sum = total(weights, squared(across.all), width)
   prove sum <= -height * along * along
@@ -200,25 +200,6 @@ proof fn one_more_direction(
   equations.total_of_zeros(weights, squared(across.all), width)
   prove along == 0
   prove every i in 0..width { across.all[i] == height * unknowns[i] }
-}
-
-proof fn total_of_difference(
-  row: [Int],
-  difference: [Int],
-  a: [Int],
-  times_a: Int,
-  b: [Int],
-  times_b: Int,
-  width: Int,
-) {
-  require 0 <= width <= difference.size, width <= a.size, width <= b.size
-  require every i in 0..width { difference[i] == times_a * a[i] - times_b * b[i] }
-  claim total(row, difference, width)
-    == times_a * total(row, a, width) - times_b * total(row, b, width)
-
-  if width > 0 {
-    total_of_difference(row, difference, a, times_a, b, times_b, width - 1)
-  }
 }
 
 proof fn squares_of_difference(

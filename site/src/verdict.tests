@@ -68,6 +68,14 @@ test "a long chain of taut lines isn't failed for a motion that rounding would a
   expect verdict_on(shape, "A8 E8 C4 G6 E2 I4") == "taut"
 }
 
+// A part that stalls isn't welded while anything else can move, so the search has to get past it.
+test "a frame that stalls stands, until a loose beam is hung on it" {
+  (shape, stones) =
+    each(("A2 A1, C4 C2, D5 D1, A2 D5", "A1 C2 D1"), ("A5 A4, C5 C3, D5 D1, A5 D5", "A4 C3 D1"))
+  expect verdict_on(shape, stones) == "taut"
+  expect verdict_on("{shape}, D5 F5", stones) == "loose"
+}
+
 // Its pegs pull apart by only the fourth power of the lean.
 test "a frame that very nearly moves stands, until a loose beam is hung on it" {
   shape = "H3 H1, B1 D1, A3 C1, C1 I7, D2 H2, F4 F2, B2 D2, H6 H3, B2 H2"

@@ -7,6 +7,7 @@ import ./equations { TooLarge }
 import ./locking
 import ./pegs { Peg }
 import ./pose { Linkage }
+import ./stalling
 
 // Some beams, as seen from another beam, or from the ground if there's no `base`.
 pub data Part { base: Int?, beams: List<Int> } where not (base is some(beam) and beams.has(beam))
@@ -18,8 +19,12 @@ pub type Welded { pub readonly laid: Linkage, pub readonly joints: List<Peg>, st
   claim every peg in @joints { is_sound(peg, @laid, @stuck) }
   // Each part is stuck by its own pegs and by earlier welds, with no help from the other beams.
   claim every i, trial in @stuck {
-    is_fair(trial, @laid, @stuck[..i]) and locking.cannot_go_on(@laid.lines.size, trial.joints)
+    is_fair(trial, @laid, @stuck[..i]) and is_stuck(@laid.lines.size, trial.joints)
   }
+
+spec fn is_stuck(beam_count: Int, joints: [Peg]) -> Bool {
+  locking.cannot_go_on(beam_count, joints) or stalling.comes_to_a_stop(beam_count, joints)
+}
 
 // The peg is one of the frame's own, or else it holds a stuck part to its base.
 spec fn is_sound(peg: Peg, laid: Linkage, stuck: [Trial]) -> Bool {
@@ -58,7 +63,11 @@ fn Welded.weld(edit self, part: Part) -> Bool fails TooLarge {
   claim @laid == old @laid
 
   trial = Trial { part, joints: part.alone(@linkage()) }
-  if not locking.is_locked(@laid.lines.size, trial.joints) { return false }
+  count = @laid.lines.size
+  if not (locking.is_locked(count, trial.joints) or stalling.stalls(count, trial.joints)) {
+    return false
+  }
+
   @joints.append(part.welds(@laid))
   @stuck.push(trial)
   true
@@ -69,7 +78,7 @@ fn find_stuck(part: Part, linkage: Linkage) -> Part? fails TooLarge {
   (beam_count, joints) = (linkage.lines.size, part.alone(linkage))
   if part.beams.size < 2 or bracing.is_braced(beam_count, joints) { return none }
   ways = locking.open_ways(beam_count, joints)
-  if ways.is_empty() { return part }
+  if ways.is_empty() or (ways.size == 1 and stalling.stalls(beam_count, joints)) { return part }
 
   // Beams can only be stuck to each other if they have the same rates, whichever way they go.
   for rates, beams in part.beams.group_by(

@@ -21,3 +21,8 @@ test "a line that's taut across a swinging truss is welded to that, and not to t
   expect stuck_in("A3 C5, C5 E3, B4 D4, A3 C3, C3 E3", "C5")
     == [Part { base: 0, beams: [1, 2, 3, 4] }]
 }
+
+test "a frame that stalls is welded too" {
+  expect stuck_in("A2 A1, C4 C2, D5 D1, A2 D5", "A1 C2 D1")
+    == [Part { base: none, beams: [0, 1, 2, 3] }]
+}
