@@ -12,6 +12,7 @@ pub view Outcome() {
       :hauling => <h3>"Heave! Heave! Heave!"</h3>
       :standing(is_taut) => <Success is_taut={is_taut}/>
       :folding(motion) => <Failure motion={motion}/>
+      :in_doubt => <Doubt/>
     }
   </section>
 }
@@ -92,6 +93,16 @@ view Failure(motion: Motion) {
     />
   </div>
   <blockquote>"“{remedy(motion)}”"</blockquote>
+  <footer>
+    <button class="primary" autofocus on.click={back_to_work()}>"Back to work"</button>
+  </footer>
+}
+
+view Doubt() {
+  <h3>"Too close to call!"</h3>
+  <p>
+    "Nobody can make it fold, but nobody dares let go of the ropes. Add a brace, and try again."
+  </p>
   <footer>
     <button class="primary" autofocus on.click={back_to_work()}>"Back to work"</button>
   </footer>

@@ -8,7 +8,7 @@ import ./pose { Linkage, Pose }
 import ./verdict { judge }
 import ./yard
 
-pub type Stage = building | hauling | standing(is_taut: Bool) | folding(Motion)
+pub type Stage = building | hauling | standing(is_taut: Bool) | folding(Motion) | in_doubt
 
 // A frame that's lying on the grass looks this much of its height.
 const lying_flat = 0.08
@@ -49,11 +49,12 @@ pub action raise() {
   await animate(2.1, part => @height = lying_flat + (1.0 - lying_flat) * in_three_heaves(part))
   await sleep(500ms)
   match outcome {
-    :braced | :taut => {
-      @stage = :standing(outcome is :taut)
+    :braced | :taut(_) => {
+      @stage = :standing(outcome is :taut(_))
       yard.record_raising()
     }
     :loose(motion) => let_fall(motion)
+    :unsure => @stage = :in_doubt
   }
 }
 

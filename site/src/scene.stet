@@ -31,7 +31,7 @@ pub view Scene() {
       <Backdrop/>
       for square in yard.plan.stones() key square.name() { <Stone square={square}/> }
       <Timbers/>
-      if raising.stage is :hauling {
+      if raising.stage is :hauling | :in_doubt {
         <Ropes roof_points={yard.plan.roof_points()} height={raising.height}/>
       }
       <Neighbors stage={raising.stage}/>
@@ -76,7 +76,7 @@ view Backdrop() {
       <Party plan={yard.plan}/>
       <Cladding plan={yard.plan}/>
     }
-    :hauling => {}
+    :hauling | :in_doubt => {}
   }
 }
 

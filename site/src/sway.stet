@@ -6,7 +6,6 @@ import random
 import ./motion { Motion, longest_step }
 import ./pose { Linkage, Placement, Point, Pose }
 import ./settle { settle }
-import ./welding { Welded }
 
 // A beam has to give by this many radians. One in a taut frame gives a hair, within the slack that
 // pegs have for rounding, and that mustn't count.
@@ -17,13 +16,14 @@ const steps = 30
 // either way. So each lean is tried a few times, with a different shake to break the tie.
 const shakes = 3
 
-pub fn find(welded: Welded) -> Motion? {
-  claim if result is some(motion) { identical(motion.linkage, welded.laid) }
+// The search moves the welded frame, and its answer is checked against the frame as it was laid.
+pub fn find(linkage: Linkage, welded: Linkage) -> Motion? {
+  claim if result is some(motion) { identical(motion.linkage, linkage) }
 
   for shake in 0..=shakes {
-    for beam in 0..welded.laid.lines.size {
+    for beam in 0..linkage.lines.size {
       for turn in [full_lean, -full_lean] {
-        if lean_on(welded, beam, turn, shake) is some(motion) { return motion }
+        if lean_on(linkage, welded, beam, turn, shake) is some(motion) { return motion }
       }
     }
   }
@@ -32,20 +32,19 @@ pub fn find(welded: Welded) -> Motion? {
 }
 
 // Turns one beam a little at a time, and lets the rest of the frame follow.
-fn lean_on(welded: Welded, beam: Int, turn: F64, shake: Int) -> Motion? {
-  claim if result is some(motion) { identical(motion.linkage, welded.laid) }
+fn lean_on(linkage: Linkage, welded: Linkage, beam: Int, turn: F64, shake: Int) -> Motion? {
+  claim if result is some(motion) { identical(motion.linkage, linkage) }
 
-  linkage = welded.linkage()
   var poses: List<Pose> = [linkage.as_laid()]
   for step in 1..=steps {
     guess = if step == 1 and shake > 0 { shaken(linkage, shake) } else { poses[step - 1] }
     eased = (F64(step) / F64(steps) * pi / 2.0).sin()
-    pose = try settle(linkage, guess, :turned(beam, turn * eased))
+    pose = try settle(welded, guess, :turned(beam, turn * eased))
     if linkage.most_travel(poses[step - 1], pose) > longest_step { return none }
     poses.push(pose)
   }
 
-  Motion.checked(welded.laid, poses)
+  Motion.checked(linkage, poses)
 }
 
 // The seed is fixed, so that a frame always gets the same verdict.

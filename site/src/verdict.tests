@@ -4,8 +4,9 @@ import ./helpers { random_frame }
 fn name_of(verdict: Verdict) -> Text {
   match verdict {
     :braced => "braced"
-    :taut => "taut"
+    :taut(_) => "taut"
     :loose(_) => "loose"
+    :unsure => "unsure"
   }
 }
 
@@ -35,6 +36,10 @@ test "a frame that can only begin to move stands" {
 
   // The middle post is shorter, so it would have to drop faster than the others.
   expect verdict_on("A1 A7, C2 C7, E1 E7, A7 E7", "A1 C2 E1") == "taut"
+
+  // These three are of different lengths, but that only shows once the hinged fourth is left out.
+  struts = "A3 C1, B8 B2, B5 D3, E1 I1, C1 I1, D3 F1, B6 G1, B4 E1"
+  expect verdict_on(struts, "C1 E1 G1 I1") == "taut"
 
   // Three struts point at the same place.
   expect verdict_on("A1 C3, E1 E3, I1 G3, C3 G3", "A1 E1 I1") == "taut"
@@ -76,6 +81,11 @@ test "a frame that stalls stands, until a loose beam is hung on it" {
   expect verdict_on("{shape}, D5 F5", stones) == "loose"
 }
 
+test "a frame that can't be shown either to stand or to move doesn't stand" {
+  two_that_stall = "A2 A1, C4 C2, D5 D1, A2 D5, G2 G1, I4 I2, J5 J1, G2 J5"
+  expect verdict_on(two_that_stall, "A1 C2 D1 G1 I2 J1") == "unsure"
+}
+
 // Its pegs pull apart by only the fourth power of the lean.
 test "a frame that very nearly moves stands, until a loose beam is hung on it" {
   shape = "H3 H1, B1 D1, A3 C1, C1 I7, D2 H2, F4 F2, B2 D2, H6 H3, B2 H2"
@@ -108,6 +118,24 @@ test "every taut frame turns loose when a beam is hung on it" {
   }
 
   expect tried > 30
+}
+
+// The search is given no welds here, so it's a second opinion that shares nothing with the proofs.
+test "every random frame gets a verdict, and no taut one gives to a plain search" {
+  set_time_limit(120s)
+  var taut = 0
+  for seed in 0..3000 {
+    (lines, stones) = random_frame(seed)
+    linkage = Linkage.of(lines.map(helpers.timber), stones)
+    verdict = judge(linkage)
+    expect verdict is not :unsure
+    if verdict is :taut(_) {
+      expect sway.find(linkage, linkage) is none
+      taut += 1
+    }
+  }
+
+  expect taut > 10
 }
 
 fn mirrored(square: Square) -> Square { Square { x: grid.columns - 1 - square.x, y: square.y } }
