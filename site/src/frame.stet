@@ -5,7 +5,14 @@ import ./words
 pub data Beam { word: Text, line: Line } where word.size == line.size
 
 // The letter that the beam has in a square, or none if it doesn't pass through there.
-pub fn Beam.letter_at(self, square: Square) -> u8? { @word[try @line.index_of(square)] }
+pub fn Beam.letter_at(self, square: Square) -> u8? {
+  claim (result is not none) == @line.covers(square)
+  claim every index in 0..@line.size {
+    if @line.square(index) == square { result == @word[index] }
+  }
+
+  @word[try @line.index_of(square)]
+}
 
 // A beam is written as its word and its two ends, as in "OAK A1 C3".
 pub fn Beam.text(self) -> Text { "{@word} {@line.start.name()} {@line.end().name()}" }
@@ -26,6 +33,28 @@ pub type Frame { pub readonly pile: Text, pub readonly beams: List<Beam> }
   }
   // Each square that's filled has taken a letter of its own from the pile.
   claim every letter: u8 { squares_with(@beams, letter) <= supply(@pile, letter) }
+  claim every later, beam in @beams {
+    every earlier in 0..later { not lies_along(beam.line, @beams[earlier]) }
+  }
+
+spec fn lies_along(line: Line, beam: Beam) -> Bool {
+  every index in 0..line.size { beam.line.covers(line.square(index)) }
+}
+
+spec fn keeps_the_rules(beam: Beam, beams: [Beam], pile: Str) -> Bool {
+  words.all.has(beam.word)
+    and (every other in beams { agree(beam, other) and not lies_along(beam.line, other) })
+    and every letter: u8 {
+      squares_with(beams, letter) + drawn_for(beam, beams, letter) <= supply(pile, letter)
+    }
+}
+
+// How many of a letter a beam puts in squares that were empty.
+spec fn drawn_for(beam: Beam, beams: [Beam], letter: u8) -> Int {
+  grid.squares.count(
+    square => beam.letter_at(square) == letter and not beams.any(other => other.line.covers(square))
+  )
+}
 
 spec fn agree(a: Beam, b: Beam) -> Bool {
   every square in grid.squares {
@@ -39,6 +68,8 @@ pub fn Frame.new(pile: Str) -> Frame { Frame { pile, beams: [] } }
 
 // Lays the beams in turn, and leaves out any that the rules refuse.
 pub fn Frame.of(pile: Str, beams: [Beam]) -> Frame {
+  claim result.pile == pile
+
   var frame = Frame(pile)
   for beam in beams {
     frame.lay(beam) catch _ { continue }
@@ -48,6 +79,7 @@ pub fn Frame.of(pile: Str, beams: [Beam]) -> Frame {
 }
 
 pub fn Frame.lay(edit self, beam: Beam) fails Refusal {
+  claim succeeds == keeps_the_rules(beam, old @beams, @pile)
   claim @pile == old @pile
   claim if fails { @beams == old @beams } else { @beams == old @beams + [beam] }
 
@@ -56,6 +88,12 @@ pub fn Frame.lay(edit self, beam: Beam) fails Refusal {
   if @has_beam_along(beam.line) { fail Refusal.already_there }
 
   beams = @beams + [beam]
+  prove every letter: u8 {
+    squares_with(beams, letter) == squares_with(@beams, letter) + drawn_for(beam, @beams, letter)
+  } by {
+    counted_once(beams, @beams, beam, letter)
+  }
+
   if beam.word.bytes.first_where(it => squares_with(beams, it) > supply(@pile, it))
       is some(letter) {
     fail Refusal.short_of(letter)
@@ -93,6 +131,14 @@ pub fn Frame.covers(self, square: Square) -> Bool { @beams.any(beam => beam.line
 
 // Whether one beam already covers the whole of a line, so that another there would add nothing.
 pub fn Frame.has_beam_along(self, line: Line) -> Bool {
+  claim result == any beam in @beams { lies_along(line, beam) }
+
+  prove every beam in @beams {
+    lies_along(line, beam) == (beam.line.covers(line.start) and beam.line.covers(line.end()))
+  } by {
+    ends_decide(line, beam)
+  }
+
   @beams.any(beam => beam.line.covers(line.start) and beam.line.covers(line.end()))
 }
 
@@ -119,6 +165,28 @@ fn shows(beams: [Beam], square: Square, letter: u8) -> Bool {
 }
 
 fn supply(pile: Str, letter: u8) -> Int { pile.bytes.count(other => other == letter) }
+
+proof fn ends_decide(line: Line, beam: Beam) {
+  claim lies_along(line, beam) == (beam.line.covers(line.start) and beam.line.covers(line.end()))
+
+  prove line.square(0) == line.start
+
+  cases line.direction, beam.line.direction
+}
+
+proof fn counted_once(now: [Beam], before: [Beam], beam: Beam, letter: u8) {
+  require now == before + [beam], every other in before { agree(beam, other) }
+  claim squares_with(now, letter) == squares_with(before, letter) + drawn_for(beam, before, letter)
+
+  prove every square in grid.squares {
+    if before.any(other => other.line.covers(square)) {
+      shows(now, square, letter) == shows(before, square, letter)
+    } else {
+      not shows(before, square, letter)
+        and shows(now, square, letter) == (beam.letter_at(square) == letter)
+    }
+  }
+}
 
 // If a letter shows in no new square, then no more squares have it.
 proof fn shown_no_more(now: [Beam], before: [Beam], letter: u8) {

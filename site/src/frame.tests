@@ -39,6 +39,12 @@ test "beams in one line may overlap" {
   expect frame.letters_used() == 6
 }
 
+test "a longer beam may be laid over a shorter one, but not the other way round" {
+  (short, long) = (beam("TAB B2 D4"), beam("STABLE A1 F6"))
+  expect Frame.of("STABLE", [short, long]).beams == [short, long]
+  expect Frame.of("STABLE", [long, short]).beams == [long]
+}
+
 test "taking a beam down gives back the letters that it alone used" {
   var frame = with_barn("BARNOX")
   frame.lay(beam("BOX A4 A2"))

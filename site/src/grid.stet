@@ -12,6 +12,12 @@ pub data Square { x: Column, y: Row }
 pub const squares: List<Square> =
   List.filled_by(columns * rows, i => Square { x: i % columns, y: i / columns })
 
+// The rules about letters go through this list, so it mustn't miss a square or count one twice.
+pub proof fn each_square_is_listed_once(square: Square) {
+  claim squares.size == columns * rows
+  claim every i, listed in squares { (listed == square) == (i == square.y * columns + square.x) }
+}
+
 // Returns none for a place that's off the board.
 pub fn square_at(x: Int, y: Int) -> Square? { Square { x: try Column.of(x), y: try Row.of(y) } }
 

@@ -14,10 +14,30 @@ const others: Str = embed "words/others.txt"
 // Every word, in capitals and in alphabetical order.
 pub const all: List<Text> = spell_out()
 
-pub fn is_listed(word: Str) -> Bool {
-  claim if result { all.has(word) }
+// The build works this out, so that a proof can rely on it.
+const is_in_order: Bool = rises(all)
 
+pub fn is_listed(word: Str) -> Bool {
+  claim result == all.has(word)
+
+  prove is_in_order
+  proof in_order_throughout(all)
   all.get(all.partition_point(listed => listed < word)) == word
+}
+
+fn rises(list: [Text]) -> Bool {
+  claim if result { every i in 1..list.size { list[i - 1] < list[i] } }
+
+  for i in 1..list.size {
+    if list[i - 1] >= list[i] { return false }
+  }
+
+  true
+}
+
+proof fn in_order_throughout(list: [Text]) {
+  require every i in 1..list.size { list[i - 1] < list[i] }
+  claim every j in 0..list.size { every i in 0..j { list[i] < list[j] } }
 }
 
 fn spell_out() -> List<Text> {
