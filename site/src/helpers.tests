@@ -1,6 +1,7 @@
 import random
-import ./frame { Beam }
+import ./frame { Beam, Frame }
 import ./grid { Line, Square }
+import ./judgment { Judgment }
 import ./plans { Plan }
 import ./pose { Linkage }
 
@@ -25,6 +26,11 @@ pub fn timber(along: Line) -> Beam { Beam { word: "A".repeat(along.size), line: 
 
 pub fn linkage(shape: Str, stones: Str) -> Linkage {
   Linkage.of(timbers(shape), grid.squares_named(stones))
+}
+
+pub fn judged(plan: Plan, text: Str) -> Judgment {
+  Judgment.of(plan, Frame.of(plans.pile_for(plan), beams(text)))
+    else panic("it doesn't reach the roof")
 }
 
 // A frame that grows from its stones, with each beam starting from something that's already there.

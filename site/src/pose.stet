@@ -34,7 +34,15 @@ pub type Pose = List<Placement>
 // A frame as a mechanism, without its letters.
 pub data Linkage { lines: List<Line>, joints: List<Peg> }
 
+// It has the lines of these beams, and all of their pegs and no others.
+pub spec fn Linkage.is_of(self, beams: [Beam], stones: [Square]) -> Bool {
+  @lines == beams.map(beam => beam.line)
+    and every peg: Peg { @joints.has(peg) == pegs.belongs(peg, beams, stones) }
+}
+
 pub fn Linkage.of(beams: [Beam], stones: [Square]) -> Linkage {
+  claim result.is_of(beams, stones)
+
   Linkage { lines: beams.map(beam => beam.line), joints: pegs.find(beams, stones) }
 }
 

@@ -1,16 +1,31 @@
 // What's saved between visits.
 import json { Json }
 import ./frame { Beam, Frame }
+import ./grid
+import ./judgment { Judgment }
 import ./plans { Plan }
 
 // Both maps are keyed by a plan's name. `best` has the fewest letters of any frame that has stood.
-pub data Progress { beams: Map<Text, List<Text>> = Map(), best: Map<Text, Int> = Map() }
+pub type Progress {
+  beams: Map<Text, List<Text>> = Map(),
+  pub readonly best: Map<Text, Int> = Map(),
+}
+  claim every method except [record] { identical(@best, old @best) }
+
 pub Progress is Json
 
 pub type Award = not_yet | raised | ribbon
 
+pub fn Progress.new() -> Progress {
+  claim result.best.size == 0
+
+  Progress {}
+}
+
 // Saved beams are laid afresh, so even a save that was edited by hand can't break the rules.
 pub fn Progress.frame_for(self, plan: Plan) -> Frame {
+  claim result.pile == plans.pile_for(plan)
+
   saved = @beams.get(plan.name) else return Frame.of(plans.pile_for(plan), plan.head_start())
   Frame.of(plans.pile_for(plan), saved.filter_map(text => Beam.from_text(text)))
 }
@@ -19,11 +34,27 @@ pub fn Progress.keep(edit self, plan: Plan, beams: [Beam]) {
   @beams[plan.name] = beams.map(beam => beam.text())
 }
 
-pub fn Progress.record(edit self, plan: Plan, letters: Int) {
+// Only a frame that stood is recorded, for its own building and with the letters that it used.
+pub fn Progress.record(edit self, judgment: Judgment) {
+  spec name = judgment.plan.name
+  spec used = grid.squares.count(square => judgment.frame.beams.any(it => it.line.covers(square)))
+  claim if judgment.verdict is :braced | :taut(_) {
+    @best.get(name) == min(used, (old @best).get(name) else used)
+  } else {
+    identical(@best, old @best)
+  }
+
+  claim every other: Text { other == name or @best.get(other) == (old @best).get(other) }
+
+  if not judgment.stands() { return }
+  (plan, letters) = (judgment.plan, judgment.frame.letters_used())
   @best[plan.name] = min(letters, @best.get(plan.name) else letters)
 }
 
 pub fn Progress.award(self, plan: Plan) -> Award {
+  claim (result != :not_yet) == @best.has(plan.name)
+  claim (result == :ribbon) == (@best.get(plan.name) is some(fewest) and fewest <= plan.par)
+
   letters = @best.get(plan.name) else return :not_yet
   if letters <= plan.par { :ribbon } else { :raised }
 }

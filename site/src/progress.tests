@@ -1,19 +1,22 @@
+import ./helpers { judged, solution }
+
 test "the best frame decides the award" {
-  var progress = Progress {}, awards = List<Award>()
-  for letters in [8, 7, 12] {
-    progress.record(:hen_coop, letters)
-    awards.push(progress.award(:hen_coop))
+  var progress = Progress(), awards = List<Award>()
+  for brace in ["", ", DOORS D1 H5", ", AIR F5 H3", ", DOORS D1 H5", ""] {
+    progress.record(judged(:woodshed, "BOARD D5 D1, STRAW H5 H1, BEAMS D5 H5{brace}"))
+    awards.push(progress.award(:woodshed))
   }
 
-  expect awards == [:raised, :ribbon, :ribbon] and progress.award(:stable) == :not_yet
+  expect awards == [:not_yet, :raised, :ribbon, :ribbon, :ribbon]
+  expect progress.best.get("woodshed") == 14 and progress.award(:stable) == :not_yet
 }
 
 test "the next building is one that's still waiting" {
-  var progress = Progress {}
-  progress.record(:hen_coop, 7)
+  var progress = Progress()
+  progress.record(judged(:hen_coop, solution(:hen_coop)))
   expect progress.next_after(:woodshed) == :goat_shed
   expect progress.next_after(:great_barn) == :woodshed
-  for plan in Plan.all { progress.record(plan, 30) }
+  for plan in Plan.all { progress.record(judged(plan, solution(plan))) }
   expect progress.next_after(:woodshed) is none
 }
 

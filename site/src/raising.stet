@@ -3,9 +3,9 @@ import math { pi }
 import ./draft
 import ./fold { poses_a_second }
 import ./frame { Beam }
+import ./judgment { Judgment }
 import ./motion { Motion }
 import ./pose { Linkage, Pose }
-import ./verdict { judge }
 import ./yard
 
 pub type Stage = building | hauling | standing(is_taut: Bool) | folding(Motion) | in_doubt
@@ -45,13 +45,13 @@ pub action raise() {
   await sleep(300ms)
 
   // A large frame takes a moment to judge, which doesn't show while it's lying still.
-  outcome = judge(@linkage)
+  judgment = Judgment.of(yard.plan, yard.laid) else return back_to_work()
   await animate(2.1, part => @height = lying_flat + (1.0 - lying_flat) * in_three_heaves(part))
   await sleep(500ms)
-  match outcome {
+  match judgment.verdict {
     :braced | :taut(_) => {
-      @stage = :standing(outcome is :taut(_))
-      yard.record_raising()
+      @stage = :standing(judgment.verdict is :taut(_))
+      yard.record(judgment)
     }
     :loose(motion) => let_fall(motion)
     :unsure => @stage = :in_doubt

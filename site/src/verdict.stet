@@ -14,16 +14,21 @@ pub type Verdict =
   // It couldn't be shown to stand, and no motion was found either.
   | unsure
 
-pub fn judge(linkage: Linkage) -> Verdict {
-  // A frame only fails with a motion of its own to show.
-  claim if result is :loose(motion) { identical(motion.linkage, linkage) }
-  claim (result is :braced) == bracing.is_braced(linkage.lines.size, linkage.joints)
-
-  // A frame only stands if it can't begin to move, once any parts that are stuck have been welded.
-  claim if result is :braced { bracing.cannot_begin(linkage.lines.size, linkage.joints) }
-  claim if result is :taut(welded) {
-    welded.laid == linkage and bracing.cannot_begin(linkage.lines.size, welded.joints)
+// A frame only stands if it can't begin to move, once any parts that are stuck have been welded. It
+// only fails with a motion of its own to show.
+pub spec fn Verdict.is_true_of(self, linkage: Linkage) -> Bool {
+  match self {
+    :braced => bracing.cannot_begin(linkage.lines.size, linkage.joints)
+    :taut(welded) =>
+      welded.laid == linkage and bracing.cannot_begin(linkage.lines.size, welded.joints)
+    :loose(motion) => motion.linkage == linkage
+    :unsure => true
   }
+}
+
+pub fn judge(linkage: Linkage) -> Verdict {
+  claim result.is_true_of(linkage)
+  claim (result is :braced) == bracing.is_braced(linkage.lines.size, linkage.joints)
 
   if bracing.is_braced(linkage.lines.size, linkage.joints) { return :braced }
   welded = Welded.of(linkage)

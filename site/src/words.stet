@@ -26,7 +26,9 @@ pub fn is_listed(word: Str) -> Bool {
 }
 
 fn rises(list: [Text]) -> Bool {
-  claim if result { every i in 1..list.size { list[i - 1] < list[i] } }
+  claim if result {
+    every i in 1..list.size { list[i - 1] < list[i] }
+  }
 
   for i in 1..list.size {
     if list[i - 1] >= list[i] { return false }
@@ -37,7 +39,9 @@ fn rises(list: [Text]) -> Bool {
 
 proof fn in_order_throughout(list: [Text]) {
   require every i in 1..list.size { list[i - 1] < list[i] }
-  claim every j in 0..list.size { every i in 0..j { list[i] < list[j] } }
+  claim every j in 0..list.size {
+    every i in 0..j { list[i] < list[j] }
+  }
 }
 
 fn spell_out() -> List<Text> {

@@ -3,11 +3,12 @@ import storage
 import extra/undo { History }
 import ./draft
 import ./frame { Beam, Frame }
+import ./judgment { Judgment }
 import ./plans { Plan }
 import ./progress { Progress }
 import ./raising
 
-live saved = storage.slot("barn-of-words", Progress {}, on.outside_change: start_afresh())
+live saved = storage.slot("barn-of-words", Progress(), on.outside_change: start_afresh())
 live chosen = storage.slot<Text>("barn-of-words-plan", "", on.outside_change: start_afresh())
 
 var history = History<List<Beam>>.new()
@@ -48,10 +49,7 @@ pub fn redo() {
   if @history.redo(edit beams) { save(beams) }
 }
 
-pub fn record_raising() {
-  (current, letters) = (@plan, @laid.letters_used())
-  @saved.change(it => it.record(current, letters))
-}
+pub fn record(judgment: Judgment) { @saved.change(it => it.record(judgment)) }
 
 fn change_to(beams: [Beam]) {
   @history.record(@laid.beams)
