@@ -5,12 +5,18 @@ import widgets/tooltips
 import ./bench { Bench }
 import ./draft
 import ./help { Help }
+import ./judgment { Judgment }
 import ./outcome { Outcome }
 import ./plan_tabs { PlanTabs }
 import ./plans
 import ./raising
 import ./scene { Scene }
+import ./verdict
 import ./yard
+
+// No handler can go around a Judgment, by judging a frame or saving a result in another way.
+claim never uses verdict.judge except [Judgment.of]
+claim never uses Storage.set except [yard.choose, yard.save, yard.record]
 
 type Shortcut = rub_out | undo | redo
 

@@ -2,7 +2,7 @@
 import ./drawing { position }
 import ./grid { Square }
 import ./pose { Point, point_of }
-import ./raising { Stage }
+import ./stages { Stage }
 
 type Hat = straw | felt | bonnet
 

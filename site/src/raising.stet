@@ -4,16 +4,14 @@ import ./draft
 import ./fold { poses_a_second }
 import ./frame { Beam }
 import ./judgment { Judgment }
-import ./motion { Motion }
 import ./pose { Linkage, Pose }
+import ./stages { Attempt }
 import ./yard
-
-pub type Stage = building | hauling | standing(is_taut: Bool) | folding(Motion) | in_doubt
 
 // A frame that's lying on the grass looks this much of its height.
 const lying_flat = 0.08
 
-pub var stage = Stage.building
+var attempt = Attempt.not_begun
 pub var height = 1.0
 pub var pose_index = 0
 
@@ -21,6 +19,7 @@ pub var pose_index = 0
 var failed: List<Beam> = []
 var moved: List<Beam> = []
 
+pub live stage = @attempt.stage_for(yard.plan, yard.laid)
 pub live linkage = Linkage.of(yard.laid.beams, yard.plan.stones())
 pub live is_building = @stage is :building
 
@@ -40,7 +39,7 @@ pub action raise() {
   if not @is_building or not yard.plan.is_reached_by(yard.laid) { return }
   draft.rub_out()
   @moved = []
-  @stage = :hauling
+  @attempt = :hauling
   await animate(0.5, part => @height = 1.0 - (1.0 - lying_flat) * part * part)
   await sleep(300ms)
 
@@ -48,23 +47,18 @@ pub action raise() {
   judgment = Judgment.of(yard.plan, yard.laid) else return back_to_work()
   await animate(2.1, part => @height = lying_flat + (1.0 - lying_flat) * in_three_heaves(part))
   await sleep(500ms)
-  match judgment.verdict {
-    :braced | :taut(_) => {
-      @stage = :standing(judgment.verdict is :taut(_))
-      yard.record(judgment)
-    }
-    :loose(motion) => let_fall(motion)
-    :unsure => @stage = :in_doubt
-  }
+  let_go(judgment)
 }
 
-fn let_fall(take motion: Motion) {
-  @failed = yard.laid.beams
-  for index, beam in yard.laid.beams {
+fn let_go(judgment: Judgment) {
+  @attempt = :judged(judgment)
+  if judgment.stands() { yard.record(judgment) }
+  :loose(motion) = judgment.verdict else return
+  @failed = judgment.frame.beams
+  for index, beam in judgment.frame.beams {
     if motion.moves(index) { @moved.push(beam) }
   }
 
-  @stage = :folding(motion)
   play_fold()
 }
 
@@ -87,7 +81,7 @@ pub fn show_pose(index: Int) {
 pub fn back_to_work() {
   raise.stop()
   play_fold.stop()
-  @stage = :building
+  @attempt = :not_begun
   @height = 1.0
 }
 

@@ -69,6 +69,25 @@ test "a verdict goes when another tab changes the frame" {
   expect drawn(tab) == "BOARDSTRAWBEAMSAIR" and steps.raise(tab) == "It holds!"
 }
 
+test "a frame that another tab changes in the middle of a haul isn't recorded" {
+  (tab, other) = (open_tab("/"), open_tab("/"))
+  steps.lay(tab, "AIR F5 H3")
+  tab.set_frame_rate(10)
+  tab.click("Raise the frame")
+  wait(each(200ms, 2s))
+  other.click("Take down AIR F5 H3")
+  wait(5s)
+  expect tab.count(css(".outcome h3")) == 0 and tab.count(css(".silhouette.not_yet")) == 9
+  expect steps.raise(tab) == "It folds!" and tab.count(css(".silhouette.not_yet")) == 9
+}
+
+test "a save from the first version of the page is still read" {
+  tab = open_tab("/")
+  tab.store(:local, "barn-of-words", `{"beams":{"woodshed":["AIR F5 H3"]},"best":{"stable":21}}`)
+  tab.reload()
+  expect drawn(tab) == "AIR" and tab.is_visible("Stable, blue ribbon")
+}
+
 test "a taut frame holds, and is called a near thing" {
   tab = open_tab("/")
   tab.click("Hen Coop")
