@@ -1,6 +1,7 @@
 // Converts squares to the units of the picture, in which a square is 100 wide.
 import ./grid { Line, Square }
 import ./pose { Point, middle_of, point_of }
+import ./transform { Transform }
 
 pub const unit = 100.0
 
@@ -12,6 +13,11 @@ pub fn position(point: Point) -> Text {
 }
 
 pub fn to_square(square: Square) -> Text { "translate({position(point_of(square))})" }
+
+pub fn matrix(placed: Transform) -> Text {
+  turn = [placed.cos, placed.sin, -placed.sin, placed.cos].map(it => it.to_fixed(5))
+  "matrix({turn.join(" ")} {position(placed.shift)})"
+}
 
 pub fn path_through(squares: [Square]) -> Text {
   "M {squares.map(square => position(point_of(square))).join(" L ")}"

@@ -31,3 +31,11 @@ test "a frame may not slide off its stones" {
   slid = List.filled(3, Placement { shift: Point { x: 0.2 } })
   expect Motion.checked(rectangle(), [leaning(0.0), slid]) is none
 }
+
+test "a pose has to place every beam, even one that has no pegs" {
+  adrift = helpers.linkage("A8 C8, A6 C6", "A1")
+  (dropped, lost) = (Placement { shift: Point { y: 0.2 } }, Placement { turn: F64.nan() })
+  expect Motion.checked(adrift, [adrift.as_laid(), [dropped, dropped]]) is not none
+  expect Motion.checked(adrift, [adrift.as_laid(), [dropped, lost]]) is none
+  expect Motion.checked(adrift, [adrift.as_laid(), [dropped]]) is none
+}

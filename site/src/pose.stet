@@ -64,7 +64,7 @@ pub fn Linkage.gap(self, pose: [Placement], peg: Peg) -> Point {
 }
 
 // The farthest that any of a beam's squares moves between two poses, which is at one of its ends.
-pub fn Linkage.travel(self, from: [Placement], to: [Placement], beam: Int) -> F64 {
+fn Linkage.travel(self, from: [Placement], to: [Placement], beam: Int) -> F64 {
   (start, end) = (@lines[beam].start, @lines[beam].end())
   max(
     (@locate(to, beam, start) - @locate(from, beam, start)).length(),

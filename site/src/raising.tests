@@ -1,22 +1,8 @@
-import test_tabs { BrowserTab, css, open_tab, wait }
-import ./helpers
-import ./pose { Point, point_of }
-import ./steps
+import test_tabs { css, open_tab, wait }
+import ./pose { Point }
+import ./steps { drawn_at, meet }
 
 with test_tabs
-
-// Where the picture puts one of a beam's squares, by its "translate(X Y) rotate(DEGREES X Y)".
-fn drawn_at(tab: BrowserTab, word: Str, square: Str) -> Point {
-  transform = tab.attribute(css("[data-word={word}]"), "transform") else panic("it isn't drawn")
-  parts = transform.replace("(", " ").replace(")", " ")
-  [dx, dy, degrees, x, y] = parts.words().list().filter_map(part => part.to_float())
-    else panic("the transform has another form")
-  arm = point_of(helpers.square(square)) * 100.0 - Point { x, y }
-  (cos, sin) = (degrees.to_radians().cos(), degrees.to_radians().sin())
-  Point { x: dx + x + arm.x * cos - arm.y * sin, y: dy + y + arm.x * sin + arm.y * cos }
-}
-
-fn meet(a: Point, b: Point) -> Bool { (a - b).length() < 0.3 }
 
 test "the unbraced rectangle folds to the grass, and its pegs stay together in the picture" {
   tab = open_tab("/")

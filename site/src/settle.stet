@@ -3,6 +3,7 @@ import ./grid { Square }
 import ./least_squares { Condition }
 import ./motion
 import ./pose { Linkage, Placement, Point, Pose, ground }
+import ./transform { Transform }
 
 // What has to hold as well as the pegs.
 pub type Demand = turned(beam: Int, turn: F64) | above_ground
@@ -16,6 +17,9 @@ const patience = 18
 // This is the Levenberg-Marquardt method. It takes bolder steps while they help, and more timid
 // ones when they don't.
 pub fn settle(linkage: Linkage, take guess: Pose, demand: Demand) -> Pose? {
+  // That's the geometry of the check, which has to be a second opinion.
+  claim never uses Transform.of
+
   var best = measure(linkage, guess, demand)
   var damping = 1e-3, strain_to_beat = best.strain / 2.0, idle_rounds = 0
   while not best.conditions.all(condition => condition.error.abs() < motion.slack / 2.0) {

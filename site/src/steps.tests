@@ -2,6 +2,7 @@
 import test_tabs { BrowserTab, css, wait }
 import ./grid { Square }
 import ./helpers
+import ./pose { Point }
 
 fn cursor(tab: BrowserTab) -> Square { helpers.square(tab.texts(css(".spoken"))[0].cut(',').0) }
 
@@ -32,6 +33,20 @@ pub fn lay(tab: BrowserTab, beams: Str) {
 
 // The words in the picture, read letter by letter.
 pub fn drawn(tab: BrowserTab) -> Text { tab.texts(css(".beam text")).join("") }
+
+// Where the picture puts one of a beam's squares, by its "matrix(A B C D E F)".
+pub fn drawn_at(tab: BrowserTab, word: Str, square: Str) -> Point {
+  transform = tab.attribute(css("[data-word={word}]"), "transform") else panic("it isn't drawn")
+  parts = transform.replace("(", " ").replace(")", " ")
+  [a, b, c, d, e, f] = parts.words().list().filter_map(part => part.to_float())
+    else panic("the transform has another form")
+  laid = laid_at(helpers.square(square))
+  Point { x: a * laid.x + c * laid.y + e, y: b * laid.x + d * laid.y + f }
+}
+
+pub fn laid_at(square: Square) -> Point { Point { x: F64(100 * square.x), y: F64(100 * square.y) } }
+
+pub fn meet(a: Point, b: Point) -> Bool { (a - b).length() < 0.3 }
 
 pub fn pile(tab: BrowserTab) -> Text { tab.texts(css(".tile:not(:disabled)")).join("") }
 pub fn guidance(tab: BrowserTab) -> Text { tab.texts(css(".guidance p"))[0] }

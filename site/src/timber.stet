@@ -1,19 +1,19 @@
 // Draws a frame's beams, and the stones and roof points of its plan.
-import ./drawing { along, grass_top, position, reach, to_square, unit }
+import ./drawing { along, grass_top, matrix, reach, to_square, unit }
 import ./frame { Beam }
 import ./grid { Square }
 import ./pegs { Peg }
-import ./pose { Placement, middle_of }
+import ./pose { Placement }
+import ./transform { Transform }
 
 pub view Timber(beam: Beam, joints: [Peg], placement: Placement, is_loose: Bool) {
   live tip = reach(beam.line)
-  live turn = "rotate({placement.turn.to_degrees().to_fixed(3)} {position(middle_of(beam.line))})"
 
   <g
     class="beam {beam.line.direction.name}"
     class.loose={is_loose}
     data-word={beam.word}
-    transform="translate({position(placement.shift)}) {@turn}"
+    transform={matrix(Transform.of(beam.line, placement))}
   >
     <g transform={along(beam.line)}>
       <rect class="plank" x={-@tip} y="-28" width={2.0 * @tip} height="56" rx="7"/>
