@@ -73,10 +73,12 @@ fn follow(beam_count: Size, joints: [Peg]) -> List<Term>? fails TooLarge {
   rows = change_rows(beam_count, joints)
   var terms: List<Term> = [Term { rates: way, pulls: List.filled(width, 0) }]
   while terms.size <= most_terms {
+    if confirms_no_next(terms, beam_count, joints) { return terms }
+
     // The unknowns are a scale for these pulls, and then the rates that make up for them.
     pulls = twice_next_pulls(terms, width)
     found = solutions(rows.map(row => [dot(row[..width], pulls)] + row[width..]), width + 1)
-    next = found.first_where(it => it[0] != 0) else return terms
+    next = found.first_where(it => it[0] != 0) else return none
 
     // Time is sped up, so that every term is still in whole numbers.
     var factor = 1

@@ -81,6 +81,11 @@ test "a frame that stalls stands, until a loose beam is hung on it" {
   expect verdict_on("{shape}, D5 F5", stones) == "loose"
 }
 
+test "a frame that stalls stands, even if its last term has large numbers" {
+  shape = "E7 K1, H1 K1, A7 A1, H1 K4, K4 K1, A7 E7, I2 K2, A1 F1, F2 I2, A2 G2"
+  expect verdict_on(shape, "A1 F1 K1") == "taut"
+}
+
 test "a frame that can't be shown either to stand or to move doesn't stand" {
   two_that_stall = "A2 A1, C4 C2, D5 D1, A2 D5, G2 G1, I4 I2, J5 J1, G2 J5"
   expect verdict_on(two_that_stall, "A1 C2 D1 G1 I2 J1") == "unsure"
