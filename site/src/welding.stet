@@ -46,11 +46,10 @@ spec fn is_fair(trial: Trial, laid: Linkage, earlier: [Trial]) -> Bool {
 pub fn Welded.of(laid: Linkage) -> Welded {
   claim result.laid == laid
 
-  whole = Part { base: none, beams: List.filled_by(laid.lines.size, beam => Int(beam)) }
   var welded = Welded { laid, joints: laid.joints, stuck: [] }
   loop {
-    part = (find_stuck(whole, welded.linkage()) catch _ { break }) else break
-    if not (welded.weld(part) catch _ { false }) { break }
+    part = (find_stuck(all_of(laid), welded.linkage()) catch _ { break }) else break
+    if not welded.weld(part) { break }
   }
 
   welded
@@ -58,15 +57,21 @@ pub fn Welded.of(laid: Linkage) -> Welded {
 
 pub fn Welded.linkage(self) -> Linkage { Linkage { lines: @laid.lines, joints: @joints } }
 
+// Welds the whole frame, if it stalls. That's rare, and slow to rule out, so it's left until last.
+pub fn Welded.weld_if_stalled(edit self) {
+  claim @laid == old @laid
+
+  _ = @weld(all_of(@laid))
+}
+
 // The search only proposes a part, and this decides.
-fn Welded.weld(edit self, part: Part) -> Bool fails TooLarge {
+fn Welded.weld(edit self, part: Part) -> Bool {
   claim @laid == old @laid
 
   trial = Trial { part, joints: part.alone(@linkage()) }
   count = @laid.lines.size
-  if not (locking.is_locked(count, trial.joints) or stalling.stalls(count, trial.joints)) {
-    return false
-  }
+  is_locked = locking.is_locked(count, trial.joints) catch _ { false }
+  if not (is_locked or stalling.stalls(count, trial.joints)) { return false }
 
   @joints.append(part.welds(@laid))
   @stuck.push(trial)
@@ -78,7 +83,7 @@ fn find_stuck(part: Part, linkage: Linkage) -> Part? fails TooLarge {
   (beam_count, joints) = (linkage.lines.size, part.alone(linkage))
   if part.beams.size < 2 or bracing.is_braced(beam_count, joints) { return none }
   ways = locking.open_ways(beam_count, joints)
-  if ways.is_empty() or (ways.size == 1 and stalling.stalls(beam_count, joints)) { return part }
+  if ways.is_empty() { return part }
 
   // Beams can only be stuck to each other if they have the same rates, whichever way they go.
   for rates, beams in part.beams.group_by(
@@ -97,6 +102,10 @@ fn find_stuck(part: Part, linkage: Linkage) -> Part? fails TooLarge {
   none
 }
 
+fn all_of(linkage: Linkage) -> Part {
+  Part { base: none, beams: List.filled_by(linkage.lines.size, beam => Int(beam)) }
+}
+
 // The part's own pegs, and others that keep the rest of the frame still and out of its way.
 fn Part.alone(self, linkage: Linkage) -> List<Peg> {
   claim every peg in result {
@@ -104,8 +113,7 @@ fn Part.alone(self, linkage: Linkage) -> List<Peg> {
       or (not @beams.has(peg.beam) and peg.other is none)
   }
 
-  others =
-    List.filled_by(linkage.lines.size, beam => Int(beam)).filter(beam => not @beams.has(beam))
+  others = all_of(linkage).beams.filter(beam => not @beams.has(beam))
   linkage.joints.filter(peg => @has(peg.beam) and @has(peg.other))
     + Part { base: none, beams: others }.welds(linkage)
 }
