@@ -39,14 +39,6 @@ pub fn force_zero(rows: [List<Int>], width: Size) -> Bool {
   if width == 0 { return true }
   last = width - 1
   pivot = pivot_for(rows, last) else return false
-  prove every unknowns: Numbers {
-    if unknowns.all.size >= last and every i in 0..last { unknowns.all[i] == 0 } {
-      total(pivot, unknowns.all, last) == 0
-    }
-  } by {
-    total_of_zeros(pivot, unknowns.all, last)
-  }
-
   force_zero(without_last(rows, pivot, last), last)
 }
 

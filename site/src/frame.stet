@@ -133,12 +133,6 @@ pub fn Frame.covers(self, square: Square) -> Bool { @beams.any(beam => beam.line
 pub fn Frame.has_beam_along(self, line: Line) -> Bool {
   claim result == any beam in @beams { lies_along(line, beam) }
 
-  prove every beam in @beams {
-    lies_along(line, beam) == (beam.line.covers(line.start) and beam.line.covers(line.end()))
-  } by {
-    ends_decide(line, beam)
-  }
-
   @beams.any(beam => beam.line.covers(line.start) and beam.line.covers(line.end()))
 }
 
@@ -165,14 +159,6 @@ fn shows(beams: [Beam], square: Square, letter: u8) -> Bool {
 }
 
 fn supply(pile: Str, letter: u8) -> Int { pile.bytes.count(other => other == letter) }
-
-proof fn ends_decide(line: Line, beam: Beam) {
-  claim lies_along(line, beam) == (beam.line.covers(line.start) and beam.line.covers(line.end()))
-
-  prove line.square(0) == line.start
-
-  cases line.direction, beam.line.direction
-}
 
 proof fn counted_once(now: [Beam], before: [Beam], beam: Beam, letter: u8) {
   require now == before + [beam], every other in before { agree(beam, other) }

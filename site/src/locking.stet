@@ -87,11 +87,7 @@ pub fn pull_rows(beam_count: Size, joints: [Peg]) -> List<List<Int>> {
     }
   } by {
     both = Numbers { all: pulls.all + changes.all }
-    prove solves(both.all, rows, 2 * width)
     prove solves(both.all, about_pulls, width)
-    prove every row in about_pulls { total(row, pulls.all, width) == 0 } by {
-      total_of_start(row, [], pulls.all, changes.all, width)
-    }
   }
 
   about_pulls
@@ -173,16 +169,5 @@ proof fn total_of_joined(a: [Int], b: [Int], first: [Int], second: [Int], count:
   claim total(a + b, first + second, a.size + count)
     == total(a, first, a.size) + total(b, second, count)
 
-  if count > 0 {
-    total_of_joined(a, b, first, second, count - 1)
-  } else {
-    total_of_start(a, b, first, second, a.size)
-  }
-}
-
-proof fn total_of_start(a: [Int], b: [Int], first: [Int], second: [Int], count: Int) {
-  require 0 <= count <= a.size, count <= first.size
-  claim total(a + b, first + second, count) == total(a, first, count)
-
-  if count > 0 { total_of_start(a, b, first, second, count - 1) }
+  if count > 0 { total_of_joined(a, b, first, second, count - 1) }
 }

@@ -193,13 +193,13 @@ proof fn one_more_direction(
 
   equations.total_of_difference(slope, across.all, unknowns, height, direction, along, width)
   squares_of_difference(weights, slope, across.all, unknowns, height, direction, along, width)
-  sum = total(weights, squared(across.all), width)
-  prove sum <= -height * along * along
-  prove solves(across.all, rows + [slope], width) and sum <= 0
+
+  // The part that's at right angles has no positive sum either, so it's zero.
   prove every i in 0..width { across.all[i] == 0 }
   equations.total_of_zeros(weights, squared(across.all), width)
+
+  // Any of `direction` by itself would have made the sum positive.
   prove along == 0
-  prove every i in 0..width { across.all[i] == height * unknowns[i] }
 }
 
 proof fn squares_of_difference(

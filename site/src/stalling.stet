@@ -121,12 +121,6 @@ fn confirms_next(term: Term, earlier: [Term], beam_count: Size, joints: [Peg]) -
     if dot(row, both) != 0 { return false }
   }
 
-  prove all_keep_up(
-    Numbers { all: term.rates }.all,
-    Numbers { all: term.pulls }.all,
-    joints,
-    beam_count,
-  )
   true
 }
 
