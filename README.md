@@ -29,6 +29,8 @@ building are kept in the browser, and shared by its tabs.
 - Each letter comes out of the pile once. Taking a beam down gives back those that it alone used.
 - A frame fails if it can really move, and that motion is shown. One that can only *begin* to move,
   like two beams pulled straight between stones, is called taut, and stands.
+- A frame that the page can neither prove to stand nor find a motion for is "too close to call". It
+  doesn't fail, it isn't recorded as raised, and the player is asked for another brace.
 - As they fold, beams pass in front of each other and of the stones, and stop at the grass.
 
 The list has about 16,000 words and was written for this page, so it lacks some real ones. To add
@@ -36,28 +38,61 @@ one, put its stem in a file in site/src/words/.
 
 ## What's proved
 
-- In any frame, every beam is a listed word, beams that share a square have the same letter there,
-  and no letter fills more squares than the pile had of it (frame.stet).
+**Beams and pegs**
+
+- A beam is accepted just when it's a listed word, has the same letter as each beam that it crosses,
+  doesn't lie wholly along one that's there, and the pile has a letter for each empty square that it
+  fills. Every frame keeps those rules, however it was made (frame.stet).
 - There's a peg wherever two beams share a letter in a square, or a beam lies on a stone, and there
   are no others (pegs.stet).
-- A frame that's judged braced can't even begin to move: the only velocities that keep all of its
-  pegs together are zero. This is worked out and stated in whole numbers (bracing.stet).
-- A frame only fails with a motion of that same frame (verdict.stet). The motion starts as the frame
-  was laid, goes in small steps, moves some beam by a tenth of a square or more, and keeps every peg
-  together to a billionth of a square. That holds because it's checked on every call, in floating
-  point (motion.stet). The geometry that the check uses is only tested.
+
+**A frame only stands with a proof** (verdict.stet). It's worked out exactly, in whole numbers.
+
+- A braced frame can't even begin to move: the only velocities that keep all of its pegs together
+  are zero (bracing.stet).
+- A taut frame can't begin to move once its stuck parts are welded. Each of those is stuck by its own
+  pegs and earlier welds, with no help from the other beams (welding.stet). Either no accelerations
+  keep its pegs together, however it begins to move (locking.stet), or it has just one way to go, and
+  that way's power series comes to a term that can't keep them together (stalling.stet).
+
+These proofs stop at the equations, and are stated for whole numbers. That a frame can't really move
+when its equations say so is the usual theory of rigid frames, and isn't proved here.
+
+**From the verdict to the page**
+
+- A frame is judged just when it has a beam on every roof point, and it's judged with exactly its own
+  beams and pegs, on its building's stones (judgment.stet).
+- The page's stage only has a verdict while the frame and the building are the ones that were
+  judged, and a fold that it has is of that frame's own pegs (stages.stet).
+- Recording a result changes nothing unless that frame stood. If it did, only its own building's best
+  count of letters changes, and the award follows from that (progress.stet). A save that's edited by
+  hand is believed about its awards, though not about its beams.
+
+The compiler also checks that no handler judges a frame in any other way, or saves except through
+three functions in yard.stet. That the views draw that same frame and stage is only tested, and so is
+reading each building's stones and roof points from their names.
+
+## What's checked on every call
+
+A frame only fails with a motion that passes a check in floating point (motion.stet). The motion
+starts as the frame was laid, goes in small steps, moves some beam by a tenth of a square or more,
+stretches none, and keeps every peg together to a billionth of a square. The check uses the same
+transforms that are drawn (transform.stet), and the compiler keeps it from using the search's
+geometry. Those transforms are only tested.
 
 ## What's only tested
 
-- **That a frame which can move is always caught.** If a frame isn't braced, a numerical search
-  tries to turn each beam by 0.15 radians, and the frame is taut if none will go (sway.stet). So a
-  frame with less play than that would stand, though none has been found. The tests have frames that
-  fool simpler methods, such as three equal posts and three unequal ones, and random frames.
-- That a beam which keeps the rules is accepted, that a well braced frame is judged so, and that
-  every building can be raised within par.
-- That a frame is only raised once it reaches its roof points, and that a fold stays above ground.
-- The word list's endings, the hints, saving, Undo and everything that's drawn. One test reads the
-  folding beams back from the picture, and checks that their pegs stay together.
+- **That a frame gets a verdict at all.** Stuck parts and motions are found by searches, and a miss
+  makes a frame too close to call. That happened to none of 120,000 random frames in one long run, and the
+  tests try 3,000. It does happen to a shape with two separate parts of the rare sort that stalls,
+  and would to one with under 0.15 radians of play. No such frame has been spelled from a pile, so
+  the screen that says so has only been tried by hand.
+- **That a frame which can't move is never failed.** A long chain of taut lines can give a long way
+  within that billionth of a square, so this relies on its stuck parts being found first.
+- That a fold stays above ground, and that every building can be raised within par.
+- The word list's endings and lengths, the hints, saving, Undo and everything that's drawn. The tests
+  read every building's pegs back from the picture. They also leave out each beam that the roof
+  points can spare, and read back that the fold keeps its pegs together and its beams whole.
 
 ## The code
 
@@ -66,8 +101,11 @@ Everything is in site/src.
 | | |
 |-|-|
 | Words and beams | words, grid, frame, pegs, plans, chalk, spelling, progress |
-| The verdict | verdict, bracing, equations, pose, motion, sway, fold, settle, least_squares |
-| The page's state | yard, draft, raising |
+| The verdict | judgment, verdict |
+| Proving that it stands | bracing, welding, locking, stalling, equations, quadratics |
+| Finding how it falls | pose, sway, fold, settle, least_squares |
+| Checking the fall | motion, transform |
+| The page's state | yard, draft, raising, stages |
 | The picture | scene, board, timber, neighbors, finished, scenery, drawing |
 | The controls | app, plan_tabs, bench, outcome, help |
 
