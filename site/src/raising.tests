@@ -71,6 +71,21 @@ test "a beam that swings from a taut frame brings it down" {
   expect steps.raise(tab) == "It holds!"
 }
 
+test "a frame that only just holds still holds when taut lines are strung across it" {
+  set_time_limit(120s)
+  tab = open_tab("/")
+  tab.click("Stable")
+  steps.lay(tab, "SLOE C1 F4, SKIMS C5 C1, STAR C5 F8, FORCED D3 I3, TURF D6 D3, EDGY I4 I1")
+  var verdicts = List<Text>()
+  for pair in ["PIER F6 F3, RAP F8 F6", "AWE G6 I4, BAA E8 G6", "ATE G6 G4, ECHO G4 G1"] {
+    steps.lay(tab, pair)
+    verdicts.push(steps.raise(tab))
+    tab.click(css(".outcome footer > :first-child"))
+  }
+
+  expect verdicts == ["It holds!", "It holds!", "It holds!"]
+}
+
 test "a frame can't be raised until it reaches every roof point" {
   tab = open_tab("/")
   tab.click("Take down STRAW H5 H1")
