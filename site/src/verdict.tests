@@ -1,3 +1,4 @@
+import random
 import ./grid { Line, Square }
 import ./helpers { random_frame }
 
@@ -123,6 +124,73 @@ test "every taut frame turns loose when a beam is hung on it" {
   }
 
   expect tried > 30
+}
+
+// Each is a plate on three struts. The first is locked, and the others stall.
+const stuck_plates: List<(Text, Text)> = [
+  ("A1 A7, C2 C7, E1 E7, A7 E7", "A1 C2 E1"),
+  ("A3 A1, C4 C2, D5 D1, A2 D5", "A1 C2 D1"),
+  ("C7 C5, E7 E4, G7 G1, C7 G7", "C5 E4 G1"),
+  ("F1 H1, E5 H5, D7 H7, H7 H1", "F1 E5 D7"),
+  ("A7 D4, G7 G4, G1 J4, D4 J4", "A7 G7 G1"),
+  ("C3 G3, F6 H4, I5 I3, G3 I5", "C3 F6 I3"),
+]
+
+// Adds two beams that each have one end on the frame, and meet at their other ends. Those go round
+// two different circles, which don't share an arc. So if the frame can't move, then nor can they.
+fn with_pair(lines: [Line], stones: [Square], seed: Int) -> List<Line> {
+  var dice = random.new(u64(seed))
+  solid = grid.squares.filter(it => stones.has(it) or lines.any(line => line.covers(it)))
+  newest = lines[lines.size - 1].squares()
+  is_straight = dice.below(4) > 0
+  for _ in 0..2000 {
+    knee = grid.squares[dice.below(88)]
+    (a, b) = (newest[dice.below(newest.size)], solid[dice.below(solid.size)])
+    first = grid.line_between(a, knee) else continue
+    second = grid.line_between(b, knee) else continue
+    if (first.direction == second.direction) == is_straight
+        and a != b
+        and [first, second].all(line => solid.count(it => line.covers(it)) == 1) {
+      return lines + [first, second]
+    }
+  }
+
+  lines
+}
+
+fn rigid_frame(seed: Int) -> (List<Line>, List<Square>) {
+  (shape, stone_names) = stuck_plates[seed % stuck_plates.size]
+  stones = grid.squares_named(stone_names)
+  var lines = helpers.timbers(shape).map(beam => beam.line)
+  for pair in 0..3 { lines = with_pair(lines, stones, 3 * seed + pair) }
+  (lines, stones)
+}
+
+test "every frame that's built so that it can't move stands" {
+  set_time_limit(120s)
+  var wrong = Map<Text, Int>()
+  for seed in 0..180 {
+    (lines, stones) = rigid_frame(seed)
+    verdict = verdict_of(lines, stones)
+    if verdict is not ("braced" | "taut") { wrong.get_or_insert(verdict, 0) += 1 }
+  }
+
+  expect wrong == Map()
+}
+
+test "when a beam is hung on a frame that's built so that it can't move, only that beam moves" {
+  set_time_limit(120s)
+  var tried = 0
+  for seed in 0..60 {
+    (lines, stones) = rigid_frame(seed)
+    pendulum = pendulums(lines, stones).first() else continue
+    :loose(motion) = judge(Linkage.of((lines + [pendulum]).map(helpers.timber), stones))
+      else panic("the hung beam swings")
+    for beam in 0..=lines.size { expect motion.moves(beam) == (beam == lines.size) }
+    tried += 1
+  }
+
+  expect tried > 50
 }
 
 // The search is given no welds here, so it's a second opinion that shares nothing with the proofs.
