@@ -31,12 +31,8 @@ pub fn judge(linkage: Linkage) -> Verdict {
   claim (result is :braced) == bracing.is_braced(linkage.lines.size, linkage.joints)
 
   if bracing.is_braced(linkage.lines.size, linkage.joints) { return :braced }
-  var welded = Welded.of(linkage)
+  welded = Welded.of(linkage)
   if bracing.is_braced(linkage.lines.size, welded.joints) { return :taut(welded) }
-  if sway.find(linkage, welded.linkage()) is some(first_give) {
-    return :loose(fold.fall(first_give, welded.linkage()))
-  }
-
-  welded.weld_if_stalled()
-  if bracing.is_braced(linkage.lines.size, welded.joints) { :taut(welded) } else { :unsure }
+  first_give = sway.find(linkage, welded.linkage()) else return :unsure
+  :loose(fold.fall(first_give, welded.linkage()))
 }

@@ -74,7 +74,6 @@ test "a long chain of taut lines isn't failed for a motion that rounding would a
   expect verdict_on(shape, "A8 E8 C4 G6 E2 I4") == "taut"
 }
 
-// A part that stalls isn't welded while anything else can move, so the search has to get past it.
 test "a frame that stalls stands, until a loose beam is hung on it" {
   (shape, stones) =
     each(("A2 A1, C4 C2, D5 D1, A2 D5", "A1 C2 D1"), ("A5 A4, C5 C3, D5 D1, A5 D5", "A4 C3 D1"))
@@ -87,9 +86,14 @@ test "a frame that stalls stands, even if its last term has large numbers" {
   expect verdict_on(shape, "A1 F1 K1") == "taut"
 }
 
-test "a frame that can't be shown either to stand or to move doesn't stand" {
+test "a frame that stalls stands, even if the beams that follow it make its numbers too large" {
+  shape = "C1 E1, C6 G6, C7 H7, C7 C1, F6 H4, E1 H4, E1 H1, B7 H1, B7 B4, B4 D4, E3 G5, C1 E3"
+  expect verdict_on(shape, "E1 G6 H7") == "taut"
+}
+
+test "a frame with two separate parts that stall stands" {
   two_that_stall = "A2 A1, C4 C2, D5 D1, A2 D5, G2 G1, I4 I2, J5 J1, G2 J5"
-  expect verdict_on(two_that_stall, "A1 C2 D1 G1 I2 J1") == "unsure"
+  expect verdict_on(two_that_stall, "A1 C2 D1 G1 I2 J1") == "taut"
 }
 
 // Its pegs pull apart by only the fourth power of the lean.

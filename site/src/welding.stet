@@ -4,6 +4,7 @@
 // keep a search for a motion away from the taut parts, where it would stall.
 import ./bracing
 import ./equations { TooLarge }
+import ./hinges
 import ./locking
 import ./pegs { Peg }
 import ./pose { Linkage }
@@ -47,8 +48,7 @@ pub fn Welded.of(laid: Linkage) -> Welded {
   claim result.laid == laid
 
   var welded = Welded { laid, joints: laid.joints, stuck: [] }
-  loop {
-    part = (find_stuck(all_of(laid), welded.linkage()) catch _ { break }) else break
+  while find_stuck(welded.linkage()) is some(part) {
     if not welded.weld(part) { break }
   }
 
@@ -56,13 +56,6 @@ pub fn Welded.of(laid: Linkage) -> Welded {
 }
 
 pub fn Welded.linkage(self) -> Linkage { Linkage { lines: @laid.lines, joints: @joints } }
-
-// Welds the whole frame, if it stalls. That's rare, and slow to rule out, so it's left until last.
-pub fn Welded.weld_if_stalled(edit self) {
-  claim @laid == old @laid
-
-  _ = @weld(all_of(@laid))
-}
 
 // The search only proposes a part, and this decides.
 fn Welded.weld(edit self, part: Part) -> Bool {
@@ -78,8 +71,14 @@ fn Welded.weld(edit self, part: Part) -> Bool {
   true
 }
 
-// Looks within a part for one that's stuck. One that's braced as well doesn't need a weld.
-fn find_stuck(part: Part, linkage: Linkage) -> Part? fails TooLarge {
+// A search whose numbers grow too large finds nothing.
+fn find_stuck(linkage: Linkage) -> Part? {
+  if (find_locked(all_of(linkage), linkage) catch _ { none }) is some(part) { return part }
+  find_stalled(all_of(linkage), linkage) catch _ { none }
+}
+
+// Looks within a part for one that's locked. One that's braced as well doesn't need a weld.
+fn find_locked(part: Part, linkage: Linkage) -> Part? fails TooLarge {
   (beam_count, joints) = (linkage.lines.size, part.alone(linkage))
   if part.beams.size < 2 or bracing.is_braced(beam_count, joints) { return none }
   ways = locking.open_ways(beam_count, joints)
@@ -96,7 +95,26 @@ fn find_stuck(part: Part, linkage: Linkage) -> Part? fails TooLarge {
       Part { base: beams[0], beams: beams[1..] }
     }
 
-    if find_stuck(smaller, linkage) is some(stuck) { return stuck }
+    if find_locked(smaller, linkage) is some(stuck) { return stuck }
+  }
+
+  none
+}
+
+// Looks within a part for one that stalls.
+fn find_stalled(part: Part, linkage: Linkage) -> Part? fails TooLarge {
+  (beam_count, joints) = (linkage.lines.size, part.alone(linkage))
+  ways = equations.solutions(bracing.rate_rows(beam_count, joints), 3 * beam_count)
+  if ways.is_empty() { return none }
+
+  own = joints.filter(peg => part.has(peg.beam) and part.has(peg.other))
+  for piece in hinges.suspects(beam_count, own, ways) {
+    smaller = Part { base: piece[0], beams: piece[1..].filter_map(body => body) }
+    if smaller.beams.size == part.beams.size {
+      if stalling.stalls(beam_count, joints) { return part }
+    } else if find_stalled(smaller, linkage) is some(stuck) {
+      return stuck
+    }
   }
 
   none

@@ -24,8 +24,5 @@ test "a line that's taut across a swinging truss is welded to that, and not to t
 
 test "a frame that stalls is welded too, and one that moves isn't" {
   (shape, count) = each(("A2 A1, C4 C2, D5 D1, A2 D5", 1), ("A2 A1, D5 D1, A2 D5", 0))
-  var welded = Welded.of(helpers.linkage(shape, "A1 C2 D1"))
-  welded.weld_if_stalled()
-  expect welded.stuck.map(trial => trial.part)
-    == List.filled(count, Part { base: none, beams: [0, 1, 2, 3] })
+  expect stuck_in(shape, "A1 C2 D1") == List.filled(count, Part { base: none, beams: [0, 1, 2, 3] })
 }

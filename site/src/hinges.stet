@@ -1,0 +1,94 @@
+// Picks out the pieces of a frame that might stall, by how their pegs turn.
+//
+// A piece that stalls has only one way to go. So however the whole frame begins to move, that
+// piece's pegs turn in the same proportions, or else not at all. They can also carry a stress,
+// which is to say that they can pull against each other with no load on the frame.
+import graph { UnionFind }
+import ./bracing { rate_rows }
+import ./equations { TooLarge, blend, dot, solutions }
+import ./pegs { Peg }
+
+// A beam's place in the list of beams, or none for the ground.
+pub type Body = Int?
+
+// If the ground is in a piece, it comes first.
+pub fn suspects(beam_count: Size, joints: [Peg], ways: [List<Int>]) -> Set<List<Body>>
+    fails TooLarge {
+  stiff = joints.filter(peg => is_stiff(peg, ways))
+  stressed = stresses(beam_count, joints, ways)
+  var found = joined_by(stiff)
+  for _, in_step in joints.filter(peg => not stiff.has(peg)).group_by(peg => turns_of(peg, ways)) {
+    for bodies in stressed {
+      pulling = in_step.filter(peg => bodies.has(peg.beam) and bodies.has(peg.other))
+      if pulling.is_empty() { continue }
+
+      // The smaller piece goes first, since beams that just follow along make the numbers large.
+      found.append(joined_by(pulling + copy stiff) + joined_by(in_step + copy stiff))
+    }
+  }
+
+  Set.of(found)
+}
+
+// The bodies that each stress passes through, when the pegs that don't turn are taken as welds.
+fn stresses(beam_count: Size, joints: [Peg], ways: [List<Int>]) -> List<Set<Body>> fails TooLarge {
+  pieces = joined_by(joints.filter(peg => is_stiff(peg, ways)))
+  hinges = between(pieces, joints)
+  rows = rate_rows(beam_count, hinges)
+  columns = List.filled_by(3 * beam_count, i => rows.map(row => row[i]))
+
+  // A stress has a force across and a force down for each hinge, which cancel out on every piece.
+  solutions(columns, rows.size).map(forces => {
+    var loaded = List<Peg>()
+    for i, hinge in hinges {
+      if forces[2 * i] != 0 or forces[2 * i + 1] != 0 { loaded.push(hinge) }
+    }
+
+    Set.of(bodies_in(loaded).flat_map(body => piece_of(body, pieces)))
+  })
+}
+
+// The fewest pegs that join the pieces as the frame does. Each piece goes by its first body.
+fn between(pieces: [List<Body>], joints: [Peg]) -> List<Peg> {
+  var hinges = List<Peg>()
+  for square, here in joints.group_by(peg => peg.square) {
+    meeting = in_order(bodies_in(here).map(body => piece_of(body, pieces)[0]))
+    for beam in meeting[1..].filter_map(body => body) {
+      hinges.push(Peg { square, beam, other: meeting[0] })
+    }
+  }
+
+  hinges
+}
+
+fn is_stiff(peg: Peg, ways: [List<Int>]) -> Bool {
+  ways.all(way => turn_of(peg.beam, way) == turn_of(peg.other, way))
+}
+
+// How fast a peg turns in each of the ways, in lowest terms and without regard to direction.
+fn turns_of(peg: Peg, ways: [List<Int>]) -> List<Int> fails TooLarge {
+  turns = ways.map(way => dot([1, -1], [turn_of(peg.beam, way), turn_of(peg.other, way)]))
+  first = turns.first_where(turn => turn != 0) else return turns
+  blend(turns, if first > 0 { 1 } else { -1 }, turns, 0)
+}
+
+fn turn_of(body: Body, way: [Int]) -> Int {
+  if body is some(beam) { way[3 * beam + 2] } else { 0 }
+}
+
+fn joined_by(joints: [Peg]) -> List<List<Body>> {
+  var pieces = UnionFind()
+  for peg in joints { _ = pieces.union(number_of(peg.beam), number_of(peg.other)) }
+  bodies_in(joints).group_by(body => pieces.find(number_of(body))).values()
+}
+
+fn piece_of(body: Body, pieces: [List<Body>]) -> List<Body> {
+  pieces.first_where(piece => piece.has(body)) else [body]
+}
+
+fn bodies_in(joints: [Peg]) -> List<Body> {
+  in_order(joints.flat_map(peg => [some(peg.beam), peg.other]))
+}
+
+fn in_order(bodies: [Body]) -> List<Body> { Set.of(bodies).keys().sorted_by(number_of) }
+fn number_of(body: Body) -> Size { (body else -1) + 1 }
