@@ -86,6 +86,17 @@ test "a frame that only just holds still holds when taut lines are strung across
   expect verdicts == ["It holds!", "It holds!", "It holds!"]
 }
 
+// The three trusses from A1 to K4 are very nearly in line.
+test "a frame that has only a little play folds" {
+  set_time_limit(120s)
+  tab = open_tab("/")
+  tab.click("Great Barn")
+  steps.lay(tab, "OWN A1 C3, SWAB A2 D2, ALSO A4 A1, BIRTHS D2 I7, RATIO E5 I5, TENSES F1 K1")
+  steps.lay(tab, "LEG H3 J5, HILL H6 H3, SIR I1 K3, ERE I4 K4, AGE I6 K4, ERAS K4 K1")
+  steps.lay(tab, "PURR C7 F4, ECHO F8 I5")
+  expect steps.raise(tab) == "It folds!"
+}
+
 test "a frame can't be raised until it reaches every roof point" {
   tab = open_tab("/")
   tab.click("Take down STRAW H5 H1")
