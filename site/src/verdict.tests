@@ -1,6 +1,8 @@
 import random
 import ./grid { Line, Square }
 import ./helpers { random_frame }
+import ./pegs { Peg }
+import ./pose { point_of }
 
 fn name_of(verdict: Verdict) -> Text {
   match verdict {
@@ -195,6 +197,43 @@ test "when a beam is hung on a frame that's built so that it can't move, only th
   }
 
   expect tried > 50
+}
+
+fn distance(a: Square, b: Square) -> F64 { (point_of(a) - point_of(b)).length() }
+
+// Three trusses that are pegged end to end. A short beam at one of its hinges stands in for each.
+fn chain(from: Square, a: Square, b: Square, to: Square) -> Linkage {
+  Linkage {
+    lines: [a, b, to].map(end => Line {
+      start: Square { x: end.x - 1, y: end.y },
+      direction: :across,
+      size: 2,
+    }),
+    joints: [
+      Peg { square: from, beam: 0, other: none },
+      Peg { square: a, beam: 1, other: 0 },
+      Peg { square: b, beam: 2, other: 1 },
+      Peg { square: to, beam: 2, other: none },
+    ],
+  }
+}
+
+test "every chain of three trusses that's only just longer than its span folds" {
+  set_time_limit(120s)
+  from = helpers.square("A1")
+  var verdicts = Map<Text, Int>()
+  for to in grid.squares {
+    for b in grid.squares.filter(it => it.x < to.x) {
+      for a in grid.squares.filter(it => 0 < it.x < b.x) {
+        spare = distance(from, a) + distance(a, b) + distance(b, to) - distance(from, to)
+        if 1e-9 < spare < 0.02 {
+          verdicts.get_or_insert(name_of(judge(chain(from, a, b, to))), 0) += 1
+        }
+      }
+    }
+  }
+
+  expect verdicts.keys() == ["loose"]
 }
 
 // The search is given no welds here, so it's a second opinion that shares nothing with the proofs.
