@@ -15,7 +15,7 @@ pub type Body = Int?
 pub fn suspects(beam_count: Size, joints: [Peg], ways: [List<Int>]) -> Set<List<Body>>
     fails TooLarge {
   stiff = joints.filter(peg => is_stiff(peg, ways))
-  stressed = stresses(beam_count, joints, ways)
+  stressed = stresses(beam_count, joints)
   var found = joined_by(stiff)
   for _, in_step in joints.filter(peg => not stiff.has(peg)).group_by(peg => turns_of(peg, ways)) {
     for bodies in stressed {
@@ -30,9 +30,16 @@ pub fn suspects(beam_count: Size, joints: [Peg], ways: [List<Int>]) -> Set<List<
   Set.of(found)
 }
 
-// The bodies that each stress passes through, when the pegs that don't turn are taken as welds.
-fn stresses(beam_count: Size, joints: [Peg], ways: [List<Int>]) -> List<Set<Body>> fails TooLarge {
-  pieces = joined_by(joints.filter(peg => is_stiff(peg, ways)))
+// With no stress, the hinges' equations are independent, so a frame that can begin to move can go
+// on. It answers false if it isn't sure.
+pub fn is_free(beam_count: Size, joints: [Peg]) -> Bool {
+  ways = solutions(rate_rows(beam_count, joints), 3 * beam_count) catch _ { return false }
+  not ways.is_empty() and (stresses(beam_count, joints).is_empty() catch _ { false })
+}
+
+// The bodies that each stress passes through, apart from a stress that's within one braced piece.
+fn stresses(beam_count: Size, joints: [Peg]) -> List<Set<Body>> fails TooLarge {
+  pieces = braced_pieces(beam_count, joints)
   hinges = between(pieces, joints)
   rows = rate_rows(beam_count, hinges)
   columns = List.filled_by(3 * beam_count, i => rows.map(row => row[i]))
@@ -46,6 +53,14 @@ fn stresses(beam_count: Size, joints: [Peg], ways: [List<Int>]) -> List<Set<Body
 
     Set.of(bodies_in(loaded).flat_map(body => piece_of(body, pieces)))
   })
+}
+
+// A peg that doesn't turn may only be at the end of its swing, and then it turns once the other
+// hinges are left out.
+fn braced_pieces(beam_count: Size, joints: [Peg]) -> List<List<Body>> fails TooLarge {
+  ways = solutions(rate_rows(beam_count, joints), 3 * beam_count)
+  stiff = joints.filter(peg => is_stiff(peg, ways))
+  if stiff.size == joints.size { joined_by(joints) } else { braced_pieces(beam_count, stiff) }
 }
 
 // The fewest pegs that join the pieces as the frame does. Each piece goes by its first body.

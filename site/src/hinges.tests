@@ -31,3 +31,16 @@ test "plates that go their own ways are separate suspects" {
 test "a plate that a taut line holds still is a suspect by itself" {
   expect suspects_in("{posts}, D5 F5, F5 H5", "A1 C2 D1 H5").first() == "-0123"
 }
+
+test "a frame that can begin to move is free if it has no stress, apart from in its stiff pieces" {
+  (shape, stones, expected) = each(
+    ("A1 A5, A5 E5, E5 E1", "A1 E1", true),
+    ("A1 A5, A5 D5, B5 E5, E5 E1, A1 E1, E5 G7", "A1 E1", true),
+    ("A1 C3, C3 E5, E5 E1", "A1 E1", true),
+    ("A1 C3, C3 E1", "A1 E1", false),
+    ("A3 C3, C3 E3", "A3 E3", false),
+    (posts, "A1 C2 D1", false),
+  )
+  linkage = helpers.linkage(shape, stones)
+  expect is_free(linkage.lines.size, linkage.joints) == expected
+}

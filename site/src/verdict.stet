@@ -1,9 +1,10 @@
 // Whether a frame stands when the ropes are let go.
 import ./bracing
 import ./fold
+import ./hinges
 import ./motion { Motion }
 import ./pose { Linkage }
-import ./sway
+import ./sway { Lean }
 import ./welding { Welded }
 
 pub type Verdict =
@@ -33,6 +34,12 @@ pub fn judge(linkage: Linkage) -> Verdict {
   if bracing.is_braced(linkage.lines.size, linkage.joints) { return :braced }
   welded = Welded.of(linkage)
   if bracing.is_braced(linkage.lines.size, welded.joints) { return :taut(welded) }
-  first_give = sway.find(linkage, welded.linkage()) else return :unsure
-  :loose(fold.fall(first_give, welded.linkage()))
+  for lean in Lean.all {
+    if lean != :full and not hinges.is_free(linkage.lines.size, welded.joints) { continue }
+    if sway.find(linkage, welded.linkage(), lean) is some(first_give) {
+      return :loose(fold.fall(first_give, welded.linkage()))
+    }
+  }
+
+  :unsure
 }

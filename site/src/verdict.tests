@@ -246,7 +246,8 @@ test "every random frame gets a verdict, and no taut one gives to a plain search
     verdict = judge(linkage)
     expect verdict is not :unsure
     if verdict is :taut(_) {
-      expect sway.find(linkage, linkage) is none
+      expect sway.find(linkage, linkage, :full) is none
+      expect not hinges.is_free(lines.size, linkage.joints)
       taut += 1
     }
   }
