@@ -86,6 +86,19 @@ test "a frame that only just holds still holds when taut lines are strung across
   expect verdicts == ["It holds!", "It holds!", "It holds!"]
 }
 
+// BAR and RUIN are pulled straight, and any sway would stretch them, but only by its fourth power.
+test "a frame that can't move, but can't be proved to stand, is neither failed nor recorded" {
+  set_time_limit(120s)
+  tab = open_tab("/")
+  tab.click("Bank Barn")
+  steps.lay(tab, "SPAR C5 F2, PLEA D4 G7, PRO E1 G3, EASE F6 I3, OCEAN G3 K3, BAR F8 H6")
+  steps.lay(tab, "RUIN H6 K3, SITS E4 H4, LOPS B4 E4, EON B5 D3, ELM B5 B3, CRY H3 J5, GUY H5 J5")
+  expect steps.raise(tab) == "Too close to call!"
+  expect tab.count(css(".silhouette.not_yet")) == 9
+  tab.click("Back to work")
+  expect tab.count(css(".beam")) == 13 and tab.count(css(".loose")) == 0
+}
+
 // The three trusses from A1 to K4 are very nearly in line.
 test "a frame that has only a little play folds" {
   set_time_limit(120s)
