@@ -142,6 +142,13 @@ const stuck_plates: List<(Text, Text)> = [
   ("C3 G3, F6 H4, I5 I3, G3 I5", "C3 F6 I3"),
 ]
 
+// These have a joint in one strut, which any sway would stretch. The page has no proof of that.
+const jointed_plates: List<(Text, Text)> = [
+  ("D4 D2, F5 F2, G6 G4, G4 G2, D2 G2", "D4 F5 G6"),
+  ("B3 D5, C2 F5, B3 D1, D1 G4, G4 J7", "D5 F5 J7"),
+  ("F5 I2, H5 J3, B7 E4, E4 H1, H1 J3", "B7 F5 H5"),
+]
+
 // Adds two beams that each have one end on the frame, and meet at their other ends. Those go round
 // two different circles, which don't share an arc. So if the frame can't move, then nor can they.
 fn with_pair(lines: [Line], stones: [Square], seed: Int) -> List<Line> {
@@ -164,8 +171,8 @@ fn with_pair(lines: [Line], stones: [Square], seed: Int) -> List<Line> {
   lines
 }
 
-fn rigid_frame(seed: Int) -> (List<Line>, List<Square>) {
-  (shape, stone_names) = stuck_plates[seed % stuck_plates.size]
+fn rigid_frame(plates: [(Text, Text)], seed: Int) -> (List<Line>, List<Square>) {
+  (shape, stone_names) = plates[seed % plates.size]
   stones = grid.squares_named(stone_names)
   var lines = helpers.timbers(shape).map(beam => beam.line)
   for pair in 0..3 { lines = with_pair(lines, stones, 3 * seed + pair) }
@@ -176,7 +183,7 @@ test "every frame that's built so that it can't move stands" {
   set_time_limit(120s)
   var wrong = Map<Text, Int>()
   for seed in 0..180 {
-    (lines, stones) = rigid_frame(seed)
+    (lines, stones) = rigid_frame(stuck_plates, seed)
     verdict = verdict_of(lines, stones)
     if verdict is not ("braced" | "taut") { wrong.get_or_insert(verdict, 0) += 1 }
   }
@@ -184,11 +191,22 @@ test "every frame that's built so that it can't move stands" {
   expect wrong == Map()
 }
 
+test "no frame that's built so that it can't move is failed, even if there's no proof" {
+  set_time_limit(120s)
+  var failed = 0
+  for seed in 0..60 {
+    (lines, stones) = rigid_frame(jointed_plates, seed)
+    if verdict_of(lines, stones) == "loose" { failed += 1 }
+  }
+
+  expect failed == 0
+}
+
 test "when a beam is hung on a frame that's built so that it can't move, only that beam moves" {
   set_time_limit(120s)
   var tried = 0
-  for seed in 0..60 {
-    (lines, stones) = rigid_frame(seed)
+  for seed in 0..90 {
+    (lines, stones) = rigid_frame(stuck_plates + jointed_plates, seed)
     pendulum = pendulums(lines, stones).first() else continue
     :loose(motion) = judge(Linkage.of((lines + [pendulum]).map(helpers.timber), stones))
       else panic("the hung beam swings")
@@ -196,7 +214,7 @@ test "when a beam is hung on a frame that's built so that it can't move, only th
     tried += 1
   }
 
-  expect tried > 50
+  expect tried > 75
 }
 
 fn distance(a: Square, b: Square) -> F64 { (point_of(a) - point_of(b)).length() }
