@@ -11,11 +11,12 @@ import ./pegs { Peg }
 // A beam's place in the list of beams, or none for the ground.
 pub type Body = Int?
 
-// If the ground is in a piece, it comes first.
-pub fn suspects(beam_count: Size, joints: [Peg], ways: [List<Int>]) -> Set<List<Body>>
-    fails TooLarge {
+// Some bodies that are pegged together. If the ground is one of them, it comes first.
+pub type Piece = List<Body>
+
+pub fn suspects(beam_count: Size, joints: [Peg], ways: [List<Int>]) -> Set<Piece> fails TooLarge {
   stiff = joints.filter(peg => is_stiff(peg, ways))
-  stressed = stresses(beam_count, joints)
+  stressed = stresses(beam_count, joints).map(pieces => pieces.flatten())
   var found = joined_by(stiff)
   for _, in_step in joints.filter(peg => not stiff.has(peg)).group_by(peg => turns_of(peg, ways)) {
     for bodies in stressed {
@@ -37,8 +38,8 @@ pub fn is_free(beam_count: Size, joints: [Peg]) -> Bool {
   not ways.is_empty() and (stresses(beam_count, joints).is_empty() catch _ { false })
 }
 
-// The bodies that each stress passes through, apart from a stress that's within one braced piece.
-fn stresses(beam_count: Size, joints: [Peg]) -> List<Set<Body>> fails TooLarge {
+// For each stress, the braced pieces that it passes through. One within a piece is left out.
+pub fn stresses(beam_count: Size, joints: [Peg]) -> List<List<Piece>> fails TooLarge {
   pieces = braced_pieces(beam_count, joints)
   hinges = between(pieces, joints)
   rows = rate_rows(beam_count, hinges)
@@ -51,20 +52,20 @@ fn stresses(beam_count: Size, joints: [Peg]) -> List<Set<Body>> fails TooLarge {
       if forces[2 * i] != 0 or forces[2 * i + 1] != 0 { loaded.push(hinge) }
     }
 
-    Set.of(bodies_in(loaded).flat_map(body => piece_of(body, pieces)))
+    bodies_in(loaded).map(body => piece_of(body, pieces))
   })
 }
 
 // A peg that doesn't turn may only be at the end of its swing, and then it turns once the other
 // hinges are left out.
-fn braced_pieces(beam_count: Size, joints: [Peg]) -> List<List<Body>> fails TooLarge {
+fn braced_pieces(beam_count: Size, joints: [Peg]) -> List<Piece> fails TooLarge {
   ways = solutions(rate_rows(beam_count, joints), 3 * beam_count)
   stiff = joints.filter(peg => is_stiff(peg, ways))
   if stiff.size == joints.size { joined_by(joints) } else { braced_pieces(beam_count, stiff) }
 }
 
 // The fewest pegs that join the pieces as the frame does. Each piece goes by its first body.
-fn between(pieces: [List<Body>], joints: [Peg]) -> List<Peg> {
+fn between(pieces: [Piece], joints: [Peg]) -> List<Peg> {
   var hinges = List<Peg>()
   for square, here in joints.group_by(peg => peg.square) {
     meeting = in_order(bodies_in(here).map(body => piece_of(body, pieces)[0]))
@@ -91,13 +92,13 @@ fn turn_of(body: Body, way: [Int]) -> Int {
   if body is some(beam) { way[3 * beam + 2] } else { 0 }
 }
 
-fn joined_by(joints: [Peg]) -> List<List<Body>> {
+fn joined_by(joints: [Peg]) -> List<Piece> {
   var pieces = UnionFind()
   for peg in joints { _ = pieces.union(number_of(peg.beam), number_of(peg.other)) }
   bodies_in(joints).group_by(body => pieces.find(number_of(body))).values()
 }
 
-fn piece_of(body: Body, pieces: [List<Body>]) -> List<Body> {
+fn piece_of(body: Body, pieces: [Piece]) -> Piece {
   pieces.first_where(piece => piece.has(body)) else [body]
 }
 

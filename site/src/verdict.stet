@@ -6,6 +6,7 @@ import ./motion { Motion }
 import ./pose { Linkage }
 import ./sway { Lean }
 import ./welding { Welded }
+import ./doubts
 
 pub type Verdict =
   | braced
@@ -34,10 +35,12 @@ pub fn judge(linkage: Linkage) -> Verdict {
   if bracing.is_braced(linkage.lines.size, linkage.joints) { return :braced }
   welded = Welded.of(linkage)
   if bracing.is_braced(linkage.lines.size, welded.joints) { return :taut(welded) }
+
+  steadied = doubts.held_still(welded.linkage())
   for lean in Lean.all {
-    if lean != :full and not hinges.is_free(linkage.lines.size, welded.joints) { continue }
-    if sway.find(linkage, welded.linkage(), lean) is some(first_give) {
-      return :loose(fold.fall(first_give, welded.linkage()))
+    if lean != :full and not hinges.is_free(linkage.lines.size, steadied.joints) { continue }
+    if sway.find(linkage, steadied, lean) is some(first_give) {
+      return :loose(fold.fall(first_give, steadied))
     }
   }
 

@@ -4,7 +4,7 @@
 // keep a search for a motion away from the taut parts, where it would stall.
 import ./bracing
 import ./equations { TooLarge }
-import ./hinges
+import ./hinges { Body }
 import ./locking
 import ./pegs { Peg }
 import ./pose { Linkage }
@@ -109,7 +109,7 @@ fn find_stalled(part: Part, linkage: Linkage) -> Part? fails TooLarge {
 
   own = joints.filter(peg => part.has(peg.beam) and part.has(peg.other))
   for piece in hinges.suspects(beam_count, own, ways) {
-    smaller = Part { base: piece[0], beams: piece[1..].filter_map(body => body) }
+    smaller = Part.of(piece)
     if smaller.beams.size == part.beams.size {
       if stalling.stalls(beam_count, joints) { return part }
     } else if find_stalled(smaller, linkage) is some(stuck) {
@@ -118,6 +118,10 @@ fn find_stalled(part: Part, linkage: Linkage) -> Part? fails TooLarge {
   }
 
   none
+}
+
+pub fn Part.of(piece: [Body]) -> Part {
+  Part { base: piece[0], beams: piece[1..].filter_map(body => body) }
 }
 
 fn all_of(linkage: Linkage) -> Part {
@@ -137,7 +141,7 @@ fn Part.alone(self, linkage: Linkage) -> List<Peg> {
 }
 
 // Pegs that hold both ends of each beam to the base.
-fn Part.welds(self, linkage: Linkage) -> List<Peg> {
+pub fn Part.welds(self, linkage: Linkage) -> List<Peg> {
   claim every peg in result { @beams.has(peg.beam) and peg.other == @base }
 
   @beams.flat_map(beam => [
