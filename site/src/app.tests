@@ -37,6 +37,16 @@ test "Undo doesn't reach into a raised frame, or another building" {
   expect tab.is_disabled("Undo")
 }
 
+test "a frame that was taken down can be brought back after a look at another building" {
+  tab = open_tab("/")
+  steps.lay(tab, "AIR F5 H3")
+  tab.click("Take all down")
+  tab.click("Stable")
+  tab.click("Woodshed")
+  tab.press("ctrl+z")
+  expect drawn(tab) == "BOARDSTRAWBEAMSAIR"
+}
+
 test "the rules open and close" {
   tab = open_tab("/")
   tab.click("How to play")
