@@ -1,3 +1,5 @@
+import json
+import random
 import test_tabs { css, open_tab, wait }
 import ./helpers
 import ./steps { drawn }
@@ -101,4 +103,61 @@ test "the game can still be played when nothing can be saved" {
   tab.click("Hen Coop")
   steps.lay(tab, helpers.solution(:hen_coop))
   expect drawn(tab) == "SOILLOFT" and steps.raise(tab) == "It holds!"
+}
+
+type Move = take_down | undo | redo | go_to_next | other_takes_down | other_goes_to_next
+
+// What one building's frame has looked like, as one tab can go back and forth through it.
+data Versions { earlier: List<Text> = [], now: Text, later: List<Text> = [] }
+
+test "every change can be undone and redone, until another tab changes that same frame" {
+  set_time_limit(120s)
+  var dice = random.new(u64(each(0..12)))
+  buildings = [Plan.woodshed, :stable]
+  var start = Progress(), model = List<Versions>(), at = 0
+  for building in buildings {
+    beams = helpers.beams(helpers.solution(building))
+    start.keep(building, beams)
+    model.push(Versions { now: beams.map(beam => beam.word).join("") })
+  }
+
+  tab = open_tab("/")
+  tab.store(:local, "barn-of-words", json.encode(start))
+  other = open_tab("/")
+  for _ in 0..25 {
+    move = Move.all[dice.below(Move.all.size)]
+    edit versions = model[at]
+    match move {
+      :take_down | :other_takes_down if versions.now.is_empty() => {}
+      :take_down => {
+        word = tab.texts(css(".offcut"))[0]
+        tab.click(css(".offcut:first-child"))
+        versions = Versions {
+          earlier: versions.earlier + [versions.now],
+          now: versions.now[word.size..],
+        }
+      }
+      :other_takes_down => {
+        word = other.texts(css(".offcut"))[0]
+        other.click(css(".offcut:first-child"))
+        versions = Versions { now: versions.now[word.size..] }
+      }
+      :undo => if versions.earlier.pop() is some(before) {
+        tab.click("Undo")
+        versions.later.push(replace(edit versions.now, before))
+      }
+      :redo => if versions.later.pop() is some(after) {
+        tab.click("Redo")
+        versions.earlier.push(replace(edit versions.now, after))
+      }
+      :go_to_next => tab.click(buildings[1 - at].title)
+      :other_goes_to_next => other.click(buildings[1 - at].title)
+    }
+
+    if move is :go_to_next | :other_goes_to_next { at = 1 - at }
+    wait(100ms)
+    expect drawn(tab) == model[at].now and drawn(other) == model[at].now
+    expect tab.is_disabled("Undo") == model[at].earlier.is_empty()
+    expect tab.is_disabled("Redo") == model[at].later.is_empty()
+  }
 }
