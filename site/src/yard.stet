@@ -11,7 +11,16 @@ import ./raising
 live saved = storage.slot("barn-of-words", Progress(), on.outside_change: start_afresh())
 live chosen = storage.slot<Text>("barn-of-words-plan", "", on.outside_change: start_afresh())
 
-var history = History<List<Beam>>.new()
+// The changes that this tab has made to one building, and the beams that they left it with.
+data Trail { history: History<List<Beam>>, beams: List<Beam> }
+
+var trails = Map<Plan, Trail>()
+
+// Once another tab has changed the frame, going back along this tab's trail would erase its work.
+live history: History<List<Beam>> = match @trails.get(@plan) {
+  some(trail) if trail.beams == @laid.beams => trail.history
+  else => History<List<Beam>>.new()
+}
 
 pub live so_far = @saved.value
 pub live plan = Plan.from_name(@chosen.value) else Plan.woodshed
@@ -40,30 +49,31 @@ pub fn take_down(beam: Beam) {
 pub fn take_all_down() { change_to([]) }
 
 pub fn undo() {
-  var beams = copy @laid.beams
-  if @history.undo(edit beams) { save(beams) }
+  var steps = copy @history, beams = copy @laid.beams
+  if steps.undo(edit beams) { save(beams, steps) }
 }
 
 pub fn redo() {
-  var beams = copy @laid.beams
-  if @history.redo(edit beams) { save(beams) }
+  var steps = copy @history, beams = copy @laid.beams
+  if steps.redo(edit beams) { save(beams, steps) }
 }
 
 pub fn record(judgment: Judgment) { @saved.change(it => it.record(judgment)) }
 
 fn change_to(beams: [Beam]) {
-  @history.record(@laid.beams)
-  save(beams)
+  var steps = copy @history
+  steps.record(@laid.beams)
+  save(beams, steps)
 }
 
-fn save(beams: [Beam]) {
+fn save(beams: [Beam], take steps: History<List<Beam>>) {
   current = @plan
+  @trails[current] = Trail { history: steps, beams }
   @saved.change(it => it.keep(current, beams))
 }
 
-// A chalk line, a verdict or a history belongs to one frame, and goes when another takes its place.
+// A chalk line or a verdict belongs to one frame, and goes when another takes its place.
 fn start_afresh() {
   raising.back_to_work()
   draft.rub_out()
-  @history.clear()
 }
