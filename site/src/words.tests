@@ -8,11 +8,15 @@ test "every word in the list is found" { expect all.all(word => is_listed(word))
 
 test "regular endings are spelled as English spells them" {
   right = "BARNS BOXES PONIES DAYS EPOCHS PEGGED RAISED CARRIED SAWED HAULED QUIPPED OPENED"
-    + " TYING RAISING HOEING SAGGING BIGGEST EASIER WIDEST BUILT HEWN"
+    + " TYING RAISING HOEING SAGGING BIGGEST EASIER WIDEST BUILT HEWN LOCHS"
   for word in right.words() { expect is_listed(word) }
 
-  wrong = "BOXS PONYS DAIES PEGED RAISEED SAWWED HAULLED TIEING HOING BUILDED"
+  wrong = "BOXS PONYS DAIES PEGED RAISEED SAWWED HAULLED TIEING HOING BUILDED LOCHES"
   for word in wrong.words() { expect not is_listed(word) }
+}
+
+test "a word is listed along with the forms that are made from it" {
+  for word in "MICE MOUSE ELVES ELF ALGAE ALGA".words() { expect is_listed(word) }
 }
 
 test "scraps, short words and long words aren't listed" {
