@@ -67,7 +67,11 @@ fn spell_out() -> List<Text> {
 fn with_s(stem: Str) -> Text {
   if ends_in_consonant_y(stem) { return with_e(stem, "s") }
   hisses = ["s", "x", "z", "sh", "ch"].any(ending => stem.ends_with(ending))
-  if (hisses and stem != "epoch") or stem is "echo" | "veto" { "{stem}es" } else { "{stem}s" }
+  if (hisses and stem is not ("epoch" | "loch")) or stem is "echo" | "veto" {
+    "{stem}es"
+  } else {
+    "{stem}s"
+  }
 }
 
 // Adds an "e" and then `rest`, as in -ed, -er and -est.

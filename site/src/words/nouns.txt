@@ -24,32 +24,32 @@ cab cabbage cabin cabinet caboose cad caddy cadet cafe caller camel cameo camera
 canary cancer candle candy cannon canoe canon canopy canteen canter canvas canyon cape caper capital
 captain caption captive car caramel carat caravan carbon card career carol carp carpet carrier
 carrot carter carton cartoon carver cascade cashew cashier casino cask casket castle cat catalog
-catcher cavern cavity cedar ceiling celery cell cellar cello census cent centre century cereal chaff
-chalet chamber champ channel chap chapel chapter chariot charity charter chasm cheek cheese cheetah
-chef chemist cherry cherub chest chick chicken chief chimney chimp chin chink chit chive chock
-choice choir chord chore chorus chow chowder chum chump chunk church chute cicada cider cigar cinder
-cinema circuit circus cistern citizen city clam clan clause clay cleaner cleat clef cleft clerk
-client cliff climate climber clinic clipper clod closet cloth clout clove clover clue cluster coal
-cob cobbler cobra cobweb cock cocoa coconut cocoon cod coda coffee coffin cog cola cold collar
-college collie colon colony colour colt column coma combat combo comedy comet comic comma common
-company compass compost concept concert conch condo condor cone contact content context convoy
-cooker cookie cooler coop cooper coot cop copper copse coral cord core corn cornet corpse corral
-cosmos costume cot cote cottage cotton couch cougar council counter country county coup coupe coupon
-courier course cousin cove coven cow coward cowbell cowboy cowgirl cowl cowshed coyote crab cracker
-crag crater crayon craze creator creed creek crepe crevice crew crib cricket crime critic critter
-crock crocus croft crone crony crook crowbar crumb crust crutch crux crypt crystal cub cubit cuckoo
-cud culprit cult culture culvert cupcake cupola cur curd curfew curio currant current curry cursor
-curtain cushion cusp custard custom cutlet cutter cyclone cymbal cynic cypress cyst czar
+catcher caveat cavern cavity cedar ceiling celery cell cellar cello census cent centre century
+cereal chaff chalet chamber champ channel chap chapel chapter chariot charity charter chasm cheek
+cheese cheetah chef chemist cherry cherub chest chick chicken chief chimney chimp chin chink chit
+chive chock choice choir chord chore chorus chow chowder chum chump chunk church chute cicada cider
+cigar cinder cinema circuit circus cistern citizen city clam clan clause clay cleaner cleat clef
+cleft clerk client cliff climate climber clinic clipper clod closet closure cloth clout clove clover
+clue cluster coal cob cobbler cobra cobweb cock cocoa coconut cocoon cod coda coffee coffin cog cola
+cold collar college collie colon colony colour colt column coma combat combo comedy comet comic
+comma common company compass compost concept concert conch condo condor cone contact content context
+convoy cooker cookie cooler coop cooper coot cop copper copse coral cord core corn cornet corpse
+corral cosmos costume cot cote cottage cotton couch cougar council counter country county coup coupe
+coupon courier course cousin cove coven cow coward cowbell cowboy cowgirl cowl cowshed coyote crab
+cracker crag crater crayon craze creator creed creek crepe crevice crew crib cricket crime critic
+critter crock crocus croft crone crony crook crowbar crumb crust crutch crux crypt crystal cub cubit
+cuckoo cud culprit cult culture culvert cupcake cupola cur curd curfew curio currant current curry
+cursor curtain cushion cusp custard custom cutlet cutter cyclone cymbal cynic cypress cyst czar
 dad daddy dado dagger dahlia dairy dais daisy dale dame damsel dancer danger day deacon dealer dean
 dear death debit debt debtor debut decade decal decimal decor decoy decree deed defect defense
 degree deity deli dell delta deluge demo demon den denim density dentist depot depth deputy derby
-desk dessert detour deuce device devil dew diagram dialect diamond diaper diary diesel diet digger
-digit dignity dike dill dime dimple din diner ding dinghy dinner diode diploma dipper dirge disc
-disco disease disk diva divan diver divot doctor doe doer dog dogma doily doll dollar dollop dolly
-dolphin dolt domain dome donkey donor donut door doormat doorway dope dorm dory dough dove dowel
-dowry dozen dragon drake dram drama drawer dray dreamer dresser driver droplet drought drove drover
-druid drummer drunk dryer duchess duct dud dude due duet dugout duke dummy dunce dune dung dungeon
-duo dusk duster duty duvet dyer dynamo dynasty
+desk dessert detour deuce device devil dew diagram dialect dialog diamond diaper diary diesel diet
+digger digit dignity dike dill dime dimple din diner ding dinghy dinner diode diploma dipper dirge
+disc disco disease disk diva divan diver divot doctor doe doer dog dogma doily doll dollar dollop
+dolly dolphin dolt domain dome donkey donor donut door doormat doorway dope dorm dory dough dove
+dowel dowry dozen dragon drake dram drama drawer dray dreamer dresser driver droplet drought drove
+drover druid drummer drunk dryer duchess duct dud dude due duet dugout duke dummy dunce dune dung
+dungeon duo dusk duster duty duvet dyer dynamo dynasty
 eagle ear earl earring earth earwig easel eater eave eclair eclipse economy eddy edict edition
 editor eel effect effort ego egret eight eighty elder elegy element eleven elixir elk ell elm
 embassy ember emblem emerald emir emotion emperor empire emu enamel encore ending enemy energy
@@ -78,18 +78,18 @@ grandpa grange granite granny grape grass grater grave gravel gravy gray grebe g
 grief grocer grocery grouch grouse grove grower growth grub grudge guava guest guild guise guitar
 gulch gulf gull gullet gully gumbo gun guppy guru gusset gutter guy gym
 habit habitat hacksaw hag haiku hair haircut hake hall hallway halo halter ham hamlet hammock
-hamster handbag handful handsaw hangar hanger hank hare harmony hart hat hatchet hater hauler haunch
-haven hawk hawser hay hayloft hayride hazard haze hazel header healer heart hearth heater heath
-heather heaven heifer height heir heist helix hell hello helm helmet helper hemlock hemp hen herb
-herder hermit heron herring hexagon hiccup hickory high highway hiker hill hilltop hilt hind hip
-hippo history hitter hive hob hobby hobo hock hod holder hole holiday holly home homer honey hood
-hoof hoop hopper horde horizon horn hornet horror horse hose hostage hostel hostess hotel hour hovel
-hub hubcap hue hulk human hump hundred hunk hunter husband husky hut hutch hybrid hydra hydrant
-hyena hymn hymnal hyphen
+hamster handbag handful handler handsaw hangar hanger hank hare harmony hart hat hatchet hater
+hauler haunch haven hawk hawser hay hayloft hayride hazard haze hazel header healer heart hearth
+heater heath heather heaven heifer height heir heist helix hell hello helm helmet helper hemlock
+hemp hen herb herder hermit heron herring hexagon hiccup hickory high highway hiker hill hilltop
+hilt hind hip hippo history hitter hive hob hobby hobo hock hod holder hole holiday holly home homer
+honey hood hoof hoop hopper horde horizon horn hornet horror horse hose hostage hostel hostess hotel
+hour hovel hub hubcap hue hulk human hump hundred hunk hunter husband husky hut hutch hybrid hydra
+hydrant hyena hymn hymnal hyphen
 ibex ibis iceberg icebox icicle icon idea ideal idiom idiot idol idyll igloo iguana ill illness
 image imp impulse income infant ingot initial injury inkwell inlay inlet inmate inn inning input
-inquiry insect inset inside insight instant instep intake intent intern intro invoice ion iota iris
-irony island isle islet item ivory ivy
+inquiry insect inset inside insight instant instep intake integer intent intern intro invoice ion
+iota iris irony island isle islet item ivory ivy
 jackal jacket jackpot jade jaguar jailer jalopy jamb janitor jaunt javelin jaw jay jean jeep jelly
 jersey jester jetty jewel jib jiffy jig jigsaw job jockey jogger joiner joint joist joker journal
 journey jowl joy jug juggler jumper jungle junior juniper junk juror jury justice jute
@@ -158,12 +158,13 @@ rainbow raiser raisin ramp rampart ranch rancher ranger ransom rapid rapier rapt
 rash rat ratchet rating ratio rattler raven ravine ray rayon razor reactor reader reading reality
 realm reaper rebate rebel rebus recap receipt recess recipe recital recruit rector red redwood reed
 reef referee reflex refrain refuge refugee refusal regatta regime region regret regular relic relief
-remnant rental renter replica reptile rerun reset residue resin retina reunion revenue revue rhino
-rhubarb rhythm ribbon rice rick rider ridge riff rift right rigor rill rim rime rind ringer ringlet
-rink riser rite ritual river roach road roadway robber robbery robe robin robot rocker rocket rod
-rodent rodeo roe rogue role roller romance roofer rooftop rook rookie rooster rose rosebud rosette
-rosin roster rotor rouge routine rover rowan rowboat rower royal royalty rubber rubble ruby rudder
-ruff rug ruler rum rumba rumor rump rune rung runner runt runway rupee ruse russet rustic rut rye
+remnant removal rental renter replica reptile rerun reset residue resin retina reunion revenue revue
+rhino rhubarb rhythm ribbon rice rick rider ridge riff rift right rigor rill rim rime rind ringer
+ringlet rink riser rite ritual river roach road roadway robber robbery robe robin robot rocker
+rocket rod rodent rodeo roe rogue role roller romance roofer rooftop rook rookie rooster rose
+rosebud rosette rosin roster rotor rouge routine rover rowan rowboat rower royal royalty rubber
+rubble ruby rudder ruff rug ruler rum rumba rumor rump rune rung runner runt runway rupee ruse
+russet rustic rut rye
 saber sable sac sachet safari safe safety saga sage sailor saint sake salad salami salary sale
 salmon salon saloon salsa salve samba sandal sandbag sandbox sander sapling sardine sari sash
 satchel satin satire satyr sauce saucer sauna sausage savage saver saving savior sawmill sawyer sax

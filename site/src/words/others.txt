@@ -1,7 +1,7 @@
 aback abeam ablaze ably aboard about above abreast abroad abrupt absence absent absurd abut abuts
 abuzz acidic acrid across active actual acute adept adieu admit admits ado adrift advice aerial afar
 affable afield afire aflame afloat afoot afraid afresh aft after again against agape aghast agile
-agility aglow ago agog aha ahead ahem ahoy aimless airless ajar akin alas albeit algae algebra
+agility aglow ago agog aha ahead ahem ahoy aimless airless ajar akin alas albeit alga algae algebra
 alight alike alive all allot allots almost aloft aloha alone along aloof aloud alpha alpine already
 alright also always amen amiable amid amidst amiss amity amok among amongst amply ancient and anew
 angelic angrily angst anguish anise annual annul anon another anti antic antics anxiety anxious any
@@ -22,23 +22,23 @@ cacao cacti cactus cagey calcium calf calico calmly calves cam came cams candid 
 capable careful cargo cargoes casual catchy catfish catnip cattle catty caught caution central
 ceramic certain chalky chaos chaotic chaste cheaply cheddar cheeky cheesy chess chic chiefly child
 chili china choosy choppy choral chose chosen chrome chronic circa citrus civic civil clad clammy
-clarity classic cleanly cleanse clearly clung clutter coastal cobalt cocky coldly colic comely
-comical commit commits compact compel complex concise conic conical control coolly copious cordial
-corps cosmic costly could courage covert coyly crabby craggy crass crept cress crimson crises crisis
-crispy crooked croquet crucial cruelly cruelty crumbly crunchy cryptic cubic cuddly cuisine cumin
-cunning curious curtly curvy cushy cutlery cyan cyclic
+clarity classic cleanly cleanse clearly closely clung clutter coastal cobalt cocky coldly colic
+comely comical commit commits compact compel complex concise conic conical control coolly copious
+cordial corps cosmic costly could courage covert coyly crabby craggy crass crept cress crimson
+crises crisis crispy crooked croquet crucial cruelly cruelty crumbly crunchy cryptic cubic cuddly
+cuisine cumin cunning curious curtly curvy cushy cutlery cyan cyclic
 daffy daily dally dapper dappled darkly darling data datum daytime dead dealt dearly dearth debris
 debug deceit decency decent decry deeply deer default defer defers defiant deftly deluxe demur
 demure densely despair despite destiny deter deters devious devoid devout dew dicey did digital
 dimly dingo dinky dirt dismal dismay distant diverse divine docile dodgy dodo does dogged doing
-domino done dopey dormant dormer dormers dorsal dotty dour dowdy downy drank drastic drawn dreamt
-dregs dressy drew drily driven droll droopy dross dryly dryness dual dubious ducal dug dully duly
-dumpy dun durable during dutiful dwarves dwelt dynamic
+domino done dopey dormant dormer dormers dorsal dotty doubly dour dowdy downy drank drastic drawn
+dreamt dregs dressy drew drily driven droll droopy dross dryly dryness dual dubious ducal dug dully
+duly dumpy dun durable during dutiful dwarves dwelt dynamic
 each eager eagerly earnest earthen earthly easily east eastern eaten ebony echoes ecology ecru
-edible eek eerily either elastic elated elderly eldest elegant elfin elite else elusive elves embed
-embeds eminent emit emits endless enough envious epoxy equally equine equip equips equity ere ergo
-erosion errant erratic eternal ethical ethnic ethos evenly ever every evident exact exactly excel
-excels except exempt exotic expel expels extinct extol extreme
+edible eek eerily either elastic elated elderly eldest elegant elf elfin elite else elusive elves
+embed embeds eminent emit emits endless enough entire envious epoxy equally equine equip equips
+equity ere ergo erosion errant erratic eternal ethical ethnic ethos evenly ever every evident exact
+exactly excel excels except exempt exotic expel expels extinct extol extreme
 facial factual faintly fairly fallen fallow falsely fame famed famous far faraway farther fatal
 fatigue fatty faulty faux fearful fed feeble feet feisty feral fertile fervent festive feta fetid
 feudal fey fez fickle fie fiery fifteen filmy filth finally finely finite firmly first firstly
@@ -74,12 +74,12 @@ limber limbo limply linear lingo lit lite literal lithe liven livid loamy loath 
 logical lone loony loopy loosely lordly lore lost lotto loudly louse lovable lowland lox loyal lucid
 luckily luggage lunar lurid luster lusty lye lymph
 macho madden made madly madness magenta magic magical magma magnify main mainly maize majesty malice
-mangy manic mankind manly many massive matte mauve max maximum may maybe mayhem mayo meager meant
-measles measly media medical meekly men menial mental mere merely merrily met mica mice micro mid
-midair midday midst midway might migrate mildew mildly mileage mindful minimal minimum minty mirage
-mirth mislaid misled mistook mod modal modern modest molten mono monthly moonlit moose moot morale
-morally morbid more morn morose morrow most mostly motley mousy mown much mucky mucus mundane murk
-music muslin must mutual myriad myrrh myself
+mangy manic mankind manly many massive matrix matte mauve max maximum may maybe mayhem mayo meager
+meant measles measly media medical meekly men menial mental mere merely merrily met mica mice micro
+mid midair midday midst midway might migrate mildew mildly mileage mindful minimal minimum minty
+mirage mirth mislaid misled mistook mod modal modern modest molten mono monthly moonlit moose moot
+morale morally morbid more morn morose morrow most mostly motley mouse mousy mown much mucky mucus
+mundane murk music muslin must mutual myriad myrrh myself
 nadir nah naive naked namely nary nasal natal natty natural naught naughty nausea naval nay nearby
 nearly neatly neither nervous nervy nether neural neutral never newly news next nib nibs nicely nigh
 nightly nil nimbly nippy nix nobly nobody noisily nominal none nonstop nope nor normal north not

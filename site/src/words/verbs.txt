@@ -41,8 +41,8 @@ earn ease ebb echo edge edit educate egg eject eke elapse elbow elect elope elud
 embrace emerge employ empty enable enact enclose encode end endow endure enforce engage engrave
 engulf enjoy enlarge enlist enrage enrich enroll ensue ensure entail enter entice envy equal equate
 erase erect erode err erupt escape escort esteem etch evade even evict evoke evolve exalt examine
-exceed excite exclaim exclude excuse exert exhale exhaust exhibit exile exist exit expand expect
-expire explain explode explore export expose express extend extract exude exult eye
+exceed excite exclaim exclude excuse execute exert exhale exhaust exhibit exile exist exit expand
+expect expire explain explode exploit explore export expose express extend extract exude exult eye
 face fade fail faint fake falter fan fancy fare farm fashion fast fasten fathom fatten fault favor
 fawn fax faze fear feast feature feign fell fence fend ferry fetch feud fib fiddle fidget field
 figure file fill film filter fine finger finish fire firm fish fit fix fizz fizzle flag flail flake
@@ -82,7 +82,7 @@ muffle mug mulch mull mumble munch murder murmur muse muster mutate mute mutter 
 nab nag nail name nap narrow near need needle negate neglect neigh nest nestle net nibble nick nip
 nod nose notch note notice notify nudge numb number nurse nuzzle
 obey object oblige observe obtain occupy offend offer ogle oil oink ooze open operate opine oppose
-opt orbit order orient oust outline owe own
+opt orbit order orient oust outline outlive owe own
 pace pack pad paddle page pain paint pair pale palm pamper pan pant parade parch pardon pare park
 parry parse part party pass paste pat patch patter pause pave paw pawn peak peal peck pedal peddle
 peek peel peep peer peg pelt pen people pepper perch perform perish perk persist peruse pester pet
@@ -90,23 +90,24 @@ phase phone phrase pick pickle picture piece pierce pile pilot pin pinch pine pi
 pity pivot place plague plait plan plane plant plaster plate play plead please pleat pledge plod
 plop plot plough plow pluck plug plumb plunder plunge ply poach pocket point poise poison poke
 police polish poll ponder pool pop pore portray pose possess post pot pounce pound pour pout powder
-power praise prance pray preach predict preen prepare present press presume pretend prevent prey
-price prick prime print prize probe proceed process prod produce profit promise promote prompt prop
-propose prosper protect protest prove provide provoke prowl prune pry publish pucker puff pull pulse
-pump punch punish punt purge purify purl purr purse pursue push putt puzzle
+power praise prance pray preach precede predict preen prepare present press presume pretend prevent
+prey price prick prime print prize probe proceed process prod produce profit promise promote prompt
+prop propose prosper protect protest prove provide provoke prowl prune pry publish pucker puff pull
+pulse pump punch punish punt purge purify purl purr purse pursue push putt puzzle
 quack quaff quake qualify quarrel quarry quash quell quench query queue quibble quicken quilt quip
 quiver quote
 race rack rage raid rail rain raise rake rally ram ramble range rank rant rap rasp rate ration
-rattle ravage rave raze reach react realize ream reap rear reason rebuke recall recede receive
-recite reckon recoil record recover recycle redeem reduce reek reel refill refine reflect reform
-refresh refund refuse refute regain regard reheat reign rein reject rejoice rejoin relate relax
-relay release relent relieve relish relive reload rely remain remark remedy remind remove rename
-render renew rent reopen repair repeal repeat repent replace replay reply report request require
-rescue resent reserve reside resign resist resolve resort respect respond rest restore result resume
-retain retire retort retreat retry return reuse rev reveal revel revere reverse revert review revise
-revive revoke revolt revolve reward rhyme rib riddle rifle rig rile rinse riot rip ripen ripple risk
-rival rivet roam roar roast rob rock roil roll romp roof room roost root rope rot rotate round rouse
-rout route rove row rub rue ruffle ruin rule rumble rumple rush rust rustle
+rattle ravage rave raze reach react realize ream reap rear reason rebound rebuke recall recede
+receive recite reckon recoil record recover recycle redeem reduce reek reel refill refine reflect
+reform refresh refund refuse refute regain regard reheat reign rein reject rejoice rejoin relate
+relax relay release relent relieve relish relive reload rely remain remark remedy remind remove
+rename render renew rent reopen repair repeal repeat repent replace replay reply report request
+require rescue resent reserve reside resign resist resolve resort respect respond rest restart
+restore result resume retain retire retort retreat retry return reuse rev reveal revel revere
+reverse revert review revise revive revoke revolt revolve reward rhyme rib riddle rifle rig rile
+rinse riot rip ripen ripple risk rival rivet roam roar roast rob rock roil roll romp roof room roost
+root rope rot rotate round rouse rout route rove row rub rue ruffle ruin rule rumble rumple rush
+rust rustle
 sack sadden saddle sag sail salt salute salvage sample sand sap sate satisfy saunter save savor saw
 scald scale scalp scam scamper scan scar scare scatter scent scheme school scoff scold scoop scoot
 scorch score scorn scour scout scowl scram scrap scrape scratch scrawl scream screech screen screw
@@ -143,7 +144,7 @@ unbolt uncoil uncork uncover undress unfold unfurl unhook unify unite unlace unl
 unmask unpack unravel unroll unseat untie unveil update upend upgrade upload uproot urge use usher
 usurp utter
 vacate vacuum value vanish varnish vary vault veer veil vend vent venture verge verify vest vet veto
-vex vibrate vie view visit voice void volley vote vouch vow voyage
+vex vibrate vie view violate visit voice void volley vote vouch vow voyage
 wad waddle wade waffle waft wag wage wager wail wait waive waken walk wall wallow waltz wander wane
 want warble ward warm warn warp wash waste watch water wave waver wax weaken wean weather wed wedge
 weed weigh welcome weld wet whack wheel wheeze whet whimper whine whinny whip whir whirl whisk
