@@ -46,9 +46,33 @@ pub spec fn cannot_go_on(beam_count: Int, joints: [Peg]) -> Bool {
   }
 }
 
+// Having no solution in whole numbers isn't enough, since x² = 2y² has none either. But if the pegs
+// make a sum of pulls zero, and all whole velocities make it positive, then so do all real ones.
+pub spec fn pulls_tight(beam_count: Int, joints: [Peg]) -> Bool {
+  any weights: List<Int> { is_tightening(weights, beam_count, joints) }
+}
+
+spec fn is_tightening(weights: [Int], beam_count: Int, joints: [Peg]) -> Bool {
+  width = 3 * beam_count
+  must_be_zero = every pulls: Numbers {
+    every changes: Numbers {
+      if all_keep_up(changes.all, pulls.all, joints, beam_count) {
+        total(weights, pulls.all, width) == 0
+      }
+    }
+  }
+
+  must_be_zero and every rates: Numbers {
+    if keeps_all(rates.all, joints, beam_count) and total(weights, squared(rates.all), width) <= 0 {
+      every rate in rates.all { rate == 0 }
+    }
+  }
+}
+
 pub fn is_locked(beam_count: Size, joints: [Peg]) -> Bool fails TooLarge {
   require every peg in joints { is_among(peg, beam_count) }
   claim if succeeds and result { cannot_go_on(beam_count, joints) }
+  claim if succeeds and result { pulls_tight(beam_count, joints) }
 
   quadratics.force_zero(
     rate_rows(beam_count, joints),

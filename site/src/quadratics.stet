@@ -9,10 +9,25 @@ data Narrowing { weights: List<Int>, free: List<List<Int>> }
 
 pub spec fn squared(unknowns: [Int]) -> [Int] { unknowns.map(it => it * it) }
 
+// The weighted squares add up to more than zero for every solution but zero itself.
+pub spec fn is_definite(weights: [Int], rows: [List<Int>], width: Int) -> Bool {
+  every unknowns: Numbers {
+    if solves(unknowns.all, rows, width) and total(weights, squared(unknowns.all), width) <= 0 {
+      every i in 0..width { unknowns.all[i] == 0 }
+    }
+  }
+}
+
 // Whether the only solution is for every unknown to be zero. It answers false if it isn't sure.
 pub fn force_zero(rows: [List<Int>], square_rows: [List<Int>], width: Size) -> Bool fails TooLarge {
   require every row in rows { row.size == width }
   require every row in square_rows { row.size == width }
+  claim if succeeds and result {
+    any weights: List<Int> {
+      follows(weights, square_rows, width) and is_definite(weights, rows, width)
+    }
+  }
+
   claim every unknowns: Numbers {
     if succeeds
         and result

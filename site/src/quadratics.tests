@@ -10,6 +10,10 @@ test "squares of both signs are enough, if the other equations leave only one si
   expect not force_zero([[1, -2]], [[1, -4]], 2)
 }
 
+test "a solution counts even if it isn't in whole numbers" {
+  expect not force_zero([], [[1, -2]], 2)
+}
+
 test "one row may only help once another has ruled something out" {
   expect force_zero([], [[1, -50], [0, 1]], 2)
 }

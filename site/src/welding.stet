@@ -24,7 +24,8 @@ pub type Welded { pub readonly laid: Linkage, pub readonly joints: List<Peg>, st
   }
 
 spec fn is_stuck(beam_count: Int, joints: [Peg]) -> Bool {
-  locking.cannot_go_on(beam_count, joints) or stalling.comes_to_a_stop(beam_count, joints)
+  (locking.cannot_go_on(beam_count, joints) and locking.pulls_tight(beam_count, joints))
+    or stalling.comes_to_a_stop(beam_count, joints)
 }
 
 // The peg is one of the frame's own, or else it holds a stuck part to its base.
