@@ -10,6 +10,15 @@ It's written in Stet, whose pages are experimental. It has been tried only in Ch
     stet test           # some tests need Chromium
     stet prove
 
+## Open questions
+
+- **Is "Too close to call" acceptable?** The spec has two verdicts, but a rare frame gets this third
+  one. raising.tests has a Bank Barn that does, though it can't move. Letting such a frame stand would
+  give up the rule that a frame only stands with a proof.
+- **Is a check in floating point enough for a fold?** The spec says that a failed frame *always*
+  shows a real motion, and that isn't proved (see "What's only tested"). Asking for an exact reason
+  would make some plain folds too close to call, such as that of three equal posts.
+
 ## How to play
 
 1. Drag a line on the grid, or pick its two ends. The arrow keys and Enter work too.
@@ -18,7 +27,8 @@ It's written in Stet, whose pages are experimental. It has been tried only in Ch
    wind the fold back and forth to see where a brace should go.
 
 A frame that stands on few enough letters wins a blue ribbon. Frames, ribbons and the chosen
-building are kept in the browser, and shared by its tabs.
+building are kept in the browser, and shared by its tabs. Each building has its own Undo, which lasts
+until the page is reloaded, or another tab changes that frame.
 
 ## The rules
 
@@ -34,7 +44,7 @@ building are kept in the browser, and shared by its tabs.
 - As they fold, beams pass in front of each other and of the stones, and stop at the grass.
 
 The list has about 16,000 words and was written for this page, so it lacks some real ones. To add
-one, put its stem in a file in site/src/words/.
+one, put its stem in a file in site/src/words/. Removing a word drops it from saved frames too.
 
 ## What's proved
 
@@ -52,11 +62,12 @@ one, put its stem in a file in site/src/words/.
   are zero (bracing.stet).
 - A taut frame can't begin to move once its stuck parts are welded. Each of those is stuck by its own
   pegs and earlier welds, with no help from the other beams (welding.stet). Either no accelerations
-  keep its pegs together, however it begins to move (locking.stet), or it has just one way to go, and
-  that way's power series comes to a term that can't keep them together (stalling.stet).
+  keep its pegs together, however it begins to move, since a weighted sum of squares that would have
+  to be zero is always positive (locking.stet). Or it has just one way to go, and that way's power
+  series comes to a term that can't keep them together (stalling.stet).
 
-These proofs stop at the equations, and are stated for whole numbers. That a frame can't really move
-when its equations say so is the usual theory of rigid frames, and isn't proved here.
+These proofs stop at the equations, and are stated for whole numbers. That they carry over to real
+numbers, and that a frame then can't really move, is the usual theory, and isn't proved here.
 
 **From the verdict to the page**
 
@@ -83,12 +94,13 @@ geometry. Those transforms are only tested.
 ## What's only tested
 
 - **That a frame gets a verdict at all.** Stuck parts and motions are found by searches, and a miss
-  makes a frame too close to call. That happened to none of 120,000 random frames in one long run, and the
-  tests try 3,000. It does happen to a shape with two separate parts of the rare sort that stalls,
-  and would to one with under 0.15 radians of play. No such frame has been spelled from a pile, so
-  the screen that says so has only been tried by hand.
-- **That a frame which can't move is never failed.** A long chain of taut lines can give a long way
-  within that billionth of a square, so this relies on its stuck parts being found first.
+  makes a frame too close to call. That happens to none of the 3,000 random frames that the tests try.
+  It can happen to a part that would stall but for a joint in one strut. It can also happen to a frame
+  with under 0.15 radians of play, if some of its pegs can pull against each other.
+- **That a frame which can't move is never failed, and a fold only moves loose beams.** A stuck part
+  gives a hair within that billionth of a square, and a taut line can magnify it. So parts that are
+  proved stuck, or don't give when they're leaned on alone, are first held still. That misses a part
+  which gives alone, but only in a way that the rest of the frame blocks.
 - That a fold stays above ground, and that every building can be raised within par.
 - The word list's endings and lengths, the hints, saving, Undo and everything that's drawn. The tests
   read every building's pegs back from the picture. They also leave out each beam that the roof
@@ -102,8 +114,8 @@ Everything is in site/src.
 |-|-|
 | Words and beams | words, grid, frame, pegs, plans, chalk, spelling, progress |
 | The verdict | judgment, verdict |
-| Proving that it stands | bracing, welding, locking, stalling, equations, quadratics |
-| Finding how it falls | pose, sway, fold, settle, least_squares |
+| Proving that it stands | bracing, welding, locking, stalling, hinges, equations, quadratics |
+| Finding how it falls | pose, doubts, sway, fold, settle, least_squares |
 | Checking the fall | motion, transform |
 | The page's state | yard, draft, raising, stages |
 | The picture | scene, board, timber, neighbors, finished, scenery, drawing |
