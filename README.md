@@ -10,14 +10,12 @@ It's written in Stet, whose pages are experimental. It has been tried only in Ch
     stet test           # some tests need Chromium
     stet prove
 
-## Open questions
+## Limits
 
-- **Is "Too close to call" acceptable?** The spec has two verdicts, but a rare frame gets this third
-  one. raising.tests has a Bank Barn that does, though it can't move. Letting such a frame stand would
-  give up the rule that a frame only stands with a proof.
-- **Is a check in floating point enough for a fold?** The spec says that a failed frame *always*
-  shows a real motion, and that isn't proved (see "What's only tested"). Asking for an exact reason
-  would make some plain folds too close to call, such as that of three equal posts.
+- **A rare frame is "Too close to call",** since a frame only stands with a proof. raising.tests has a
+  Bank Barn that gets this third verdict, though it can't move.
+- **A fold is checked to a billionth of a square,** in floating point, and not exactly. So a frame
+  that's all but stuck could be shown a motion that only rounding allows.
 
 ## How to play
 
@@ -26,9 +24,11 @@ It's written in Stet, whose pages are experimental. It has been tried only in Ch
 3. When there's a beam on every star, raise the frame. If anything can move, it folds, and you can
    wind the fold back and forth to see where a brace should go.
 
-A frame that stands on few enough letters wins a blue ribbon. Frames, ribbons and the chosen
-building are kept in the browser, and shared by its tabs. Each building has its own Undo, which lasts
-until the page is reloaded, or another tab changes that frame.
+To plan a shape before spelling it, keep its lines in a chalk sketch, and try the sketch.
+
+A frame that stands on few enough letters wins a blue ribbon. Frames, sketches, ribbons and the chosen
+building are kept in the browser, and shared by its tabs. Each building has one Undo for its beams
+and its sketch, which lasts until the page is reloaded, or another tab changes either of them.
 
 ## The rules
 
@@ -42,6 +42,27 @@ until the page is reloaded, or another tab changes that frame.
 - A frame that the page can neither prove to stand nor find a motion for is "too close to call". It
   doesn't fail, it isn't recorded as raised, and the player is asked for another brace.
 - As they fold, beams pass in front of each other and of the stones, and stop at the grass.
+
+**The sketch**
+
+- A kept line has no word, and takes nothing from the pile. It's refused if it lies wholly along one
+  kept line or one beam, or would leave more than 12. It replaces the kept lines that it wholly covers.
+- A kept line is *open* unless it lies wholly along one beam. Only open lines are drawn, tried and
+  looked ahead to. "Take all down" leaves the sketch.
+- A trial judges the beams and the open lines together, pegged in every shared square and on stones,
+  whether or not they reach the stars. It doesn't ask whether there are words for them. The parts that
+  moved stay marked until a beam or an open line changes, or something else is tried or raised.
+- While lines are open, a neighbor offers up to six words for the marked line, and only those after
+  which every line that's still open can be spelled. After two seconds he offers what he has found, or
+  says that he isn't sure. With no line open, he offers up to six of the words that fit.
+
+These must always hold:
+
+1. Chalk holds nothing up and wins nothing. No sketch or trial changes the pile, a raised frame's
+   verdict, or an award.
+2. A trial tells the truth. Spell just those lines, in any order, and the frame gets the same verdict,
+   on the letters stated.
+3. A hint never leads to a dead end, and a neighbor never calls something impossible on a guess.
 
 The list has about 16,000 words and was written for this page, so it lacks some real ones. To add
 one, put its stem in a file in site/src/words/. Removing a word drops it from saved frames too.
