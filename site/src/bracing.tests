@@ -1,8 +1,8 @@
 import ./helpers
 
 fn braced(shape: Str, stones: Str) -> Bool {
-  beams = helpers.timbers(shape)
-  is_braced(beams.size, pegs.find(beams, grid.squares_named(stones)))
+  lines = helpers.lines(shape)
+  is_braced(lines.size, pegs.find(lines, grid.squares_named(stones)))
 }
 
 test "two rafters on two stones are braced" { expect braced("A1 C3, C3 E1", "A1 E1") }

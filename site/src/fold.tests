@@ -38,7 +38,7 @@ test "every loose frame moves plainly, and stays out of the ground" {
   var tried = 0
   for seed in 0..400 {
     (lines, stones) = helpers.random_frame(seed)
-    :loose(motion) = judge(Linkage.of(lines.map(helpers.timber), stones)) else continue
+    :loose(motion) = judge(Linkage.of(lines, stones)) else continue
     tried += 1
     expect motion.poses.any(pose => motion.linkage.most_travel(motion.poses[0], pose) > 0.25)
     for pose in motion.poses {

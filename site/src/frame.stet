@@ -123,6 +123,8 @@ pub fn Frame.take_down(edit self, beam: Beam) {
   @beams = beams
 }
 
+pub fn Frame.lines(self) -> List<Line> { @beams.map(beam => beam.line) }
+
 pub fn Frame.letter_at(self, square: Square) -> u8? {
   @beams.first_where(beam => beam.line.covers(square))?.letter_at(square)
 }

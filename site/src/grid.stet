@@ -80,3 +80,9 @@ pub fn Line.index_of(self, square: Square) -> Int? {
 }
 
 pub fn Line.covers(self, square: Square) -> Bool { @index_of(square) is not none }
+
+pub fn in_order(lines: [Line]) -> List<Line> {
+  claim is_permutation(result, lines)
+
+  lines.sorted_by(line => (line.start.x, line.start.y, Int(line.direction), line.size))
+}

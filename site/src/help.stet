@@ -36,7 +36,7 @@ view Joint(beams: Str, children: view()) {
       for beam in @sample key beam.word {
         <Timber
           beam={beam}
-          joints={pegs.find(@sample, [])}
+          joints={pegs.find(@sample.map(it => it.line), [])}
           placement={Placement {}}
           is_loose={false}
         />

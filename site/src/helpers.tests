@@ -19,13 +19,13 @@ pub fn beam(text: Str) -> Beam { Beam.from_text(text) else panic("that isn't a b
 // Several beams, with commas between them.
 pub fn beams(text: Str) -> List<Beam> { text.split(',').list().map(part => beam(part)) }
 
-// Beams whose letters are all alike, for tests of shape alone. They're given as "A1 C3, C3 E1".
-pub fn timbers(text: Str) -> List<Beam> { text.split(',').list().map(ends => timber(line(ends))) }
+// Several lines, as in "A1 C3, C3 E1".
+pub fn lines(text: Str) -> List<Line> { text.split(',').list().map(ends => line(ends)) }
 
 pub fn timber(along: Line) -> Beam { Beam { word: "A".repeat(along.size), line: along } }
 
 pub fn linkage(shape: Str, stones: Str) -> Linkage {
-  Linkage.of(timbers(shape), grid.squares_named(stones))
+  Linkage.of(lines(shape), grid.squares_named(stones))
 }
 
 pub fn judged(plan: Plan, text: Str) -> Judgment {

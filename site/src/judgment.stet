@@ -11,7 +11,8 @@ pub type Judgment {
   pub readonly verdict: Verdict,
 }
   claim reaches_the_roof(@frame, @plan)
-  claim @linkage.is_of(@frame.beams, @plan.stones())
+  claim @linkage.is_of(@frame.beams.map(beam => beam.line), @plan.stones())
+  claim @linkage.joins_like_letters(@frame.beams)
   claim @verdict.is_true_of(@linkage)
 
 spec fn reaches_the_roof(frame: Frame, plan: Plan) -> Bool {
@@ -25,7 +26,7 @@ pub fn Judgment.of(plan: Plan, frame: Frame) -> Judgment? {
   claim if result is some(judgment) { judgment.plan == plan and judgment.frame == frame }
 
   if not plan.is_reached_by(frame) { return none }
-  linkage = Linkage.of(frame.beams, plan.stones())
+  linkage = Linkage.in_order(frame.lines(), plan.stones())
   Judgment { plan, frame, linkage, verdict: judge(linkage) }
 }
 

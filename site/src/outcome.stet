@@ -125,7 +125,8 @@ fn remedy(motion: Motion) -> Text {
     return "A frame has to be pegged to at least two stones."
   }
 
-  for index, beam in yard.laid.beams {
+  for beam in yard.laid.beams {
+    index = motion.linkage.place_of(beam.line)
     own = joints.filter(peg => peg.beam == index or peg.other == index)
     match Set.of(own.map(peg => peg.square)).size {
       0 => return "{beam.word} isn't pegged to anything."

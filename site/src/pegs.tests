@@ -1,7 +1,7 @@
 import ./helpers
 
 fn pegs_in(frame: Str, stones: Str = "") -> List<Text> {
-  find(helpers.beams(frame), grid.squares_named(stones)).map(peg => {
+  find(helpers.beams(frame).map(beam => beam.line), grid.squares_named(stones)).map(peg => {
     into = if peg.other is some(other) { "{other}" } else { "stone" }
     "{peg.square.name()} {peg.beam}-{into}"
   })

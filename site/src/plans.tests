@@ -7,7 +7,7 @@ test "every building can be raised from its pile, and within par" {
   var frame = Frame(pile_for(plan))
   for beam in helpers.beams(helpers.solution(plan)) { frame.lay(beam) }
   expect plan.is_reached_by(frame) and frame.letters_used() <= plan.par
-  expect judge(Linkage.of(frame.beams, plan.stones())) is :braced
+  expect judge(Linkage.in_order(frame.lines(), plan.stones())) is :braced
 }
 
 test "the woodshed's head start reaches the roof only with both posts, and doesn't stand" {
@@ -18,5 +18,5 @@ test "the woodshed's head start reaches the roof only with both posts, and doesn
   }
 
   expect reached == [false, true, true]
-  expect judge(Linkage.of(frame.beams, Plan.woodshed.stones())) is :loose(_)
+  expect judge(Linkage.in_order(frame.lines(), Plan.woodshed.stones())) is :loose(_)
 }

@@ -34,16 +34,43 @@ pub type Pose = List<Placement>
 // A frame as a mechanism, without its letters.
 pub data Linkage { lines: List<Line>, joints: List<Peg> }
 
-// It has the lines of these beams, and all of their pegs and no others.
-pub spec fn Linkage.is_of(self, beams: [Beam], stones: [Square]) -> Bool {
-  @lines == beams.map(beam => beam.line)
-    and every peg: Peg { @joints.has(peg) == pegs.belongs(peg, beams, stones) }
+// It has just these lines, in any order, and all of their pegs and no others.
+pub spec fn Linkage.is_of(self, lines: [Line], stones: [Square]) -> Bool {
+  is_permutation(@lines, lines)
+    and every peg: Peg { @joints.has(peg) == pegs.belongs(peg, @lines, stones) }
 }
 
-pub fn Linkage.of(beams: [Beam], stones: [Square]) -> Linkage {
-  claim result.is_of(beams, stones)
+// Each peg between two beams goes through the same letter in both.
+pub spec fn Linkage.joins_like_letters(self, beams: [Beam]) -> Bool {
+  every peg in @joints {
+    every a in beams {
+      every b in beams {
+        if @lines.get(peg.beam) == a.line
+            and peg.other is some(other)
+            and @lines.get(other) == b.line {
+          a.letter_at(peg.square) == b.letter_at(peg.square)
+        }
+      }
+    }
+  }
+}
 
-  Linkage { lines: beams.map(beam => beam.line), joints: pegs.find(beams, stones) }
+pub fn Linkage.of(lines: [Line], stones: [Square]) -> Linkage {
+  claim result.lines == lines and result.is_of(lines, stones)
+
+  Linkage { lines, joints: pegs.find(lines, stones) }
+}
+
+// The searches take beams in turn, so a close verdict could hang on their order. This one doesn't
+// depend on how they were laid.
+pub fn Linkage.in_order(lines: [Line], stones: [Square]) -> Linkage {
+  claim result.is_of(lines, stones)
+
+  Linkage.of(grid.in_order(lines), stones)
+}
+
+pub fn Linkage.place_of(self, line: Line) -> Int {
+  @lines.find(line) else panic("that line isn't in the frame")
 }
 
 pub fn Linkage.as_laid(self) -> Pose { List.filled(@lines.size, Placement {}) }

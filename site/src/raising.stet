@@ -20,7 +20,7 @@ var failed: List<Beam> = []
 var moved: List<Beam> = []
 
 pub live stage = @attempt.stage_for(yard.plan, yard.laid)
-pub live linkage = Linkage.of(yard.laid.beams, yard.plan.stones())
+pub live linkage = Linkage.in_order(yard.laid.lines(), yard.plan.stones())
 pub live is_building = @stage is :building
 
 // These stay marked until the frame is changed, to show where it needs work.
@@ -55,10 +55,7 @@ fn let_go(judgment: Judgment) {
   if judgment.stands() { yard.record(judgment) }
   :loose(motion) = judgment.verdict else return
   @failed = judgment.frame.beams
-  for index, beam in judgment.frame.beams {
-    if motion.moves(index) { @moved.push(beam) }
-  }
-
+  @moved = judgment.frame.beams.filter(beam => motion.moves(motion.linkage.place_of(beam.line)))
   play_fold()
 }
 

@@ -82,11 +82,11 @@ view Backdrop() {
 
 view Timbers() {
   <g class="frame" transform={foreshortening(raising.height)}>
-    for index, beam in yard.laid.beams key beam.text() {
+    for beam in yard.laid.beams key beam.text() {
       <Timber
         beam={beam}
         joints={raising.linkage.joints}
-        placement={raising.shown[index]}
+        placement={raising.shown[raising.linkage.place_of(beam.line)]}
         is_loose={raising.loose_beams.has(beam)}
       />
     }

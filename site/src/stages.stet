@@ -16,7 +16,10 @@ pub fn Attempt.stage_for(self, plan: Plan, frame: Frame) -> Stage {
     self is :judged(judgment) and judgment.verdict is :braced | :taut(_)
   }
 
-  claim if result is :folding(motion) { motion.linkage.is_of(frame.beams, plan.stones()) }
+  claim if result is :folding(motion) {
+    motion.linkage.is_of(frame.beams.map(beam => beam.line), plan.stones())
+      and motion.linkage.joins_like_letters(frame.beams)
+  }
 
   match self {
     :hauling => :hauling

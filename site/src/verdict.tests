@@ -105,9 +105,7 @@ test "a frame that very nearly moves stands, until a loose beam is hung on it" {
   expect verdict_on("{shape}, C5 E3", "B1 H1") == "loose"
 }
 
-fn verdict_of(lines: [Line], stones: [Square]) -> Text {
-  name_of(judge(Linkage.of(lines.map(helpers.timber), stones)))
-}
+fn verdict_of(lines: [Line], stones: [Square]) -> Text { name_of(judge(Linkage.of(lines, stones))) }
 
 // Short beams that would be pegged to the frame in one square only.
 fn pendulums(lines: [Line], stones: [Square]) -> List<Line> {
@@ -174,7 +172,7 @@ fn with_pair(lines: [Line], stones: [Square], seed: Int) -> List<Line> {
 fn rigid_frame(plates: [(Text, Text)], seed: Int) -> (List<Line>, List<Square>) {
   (shape, stone_names) = plates[seed % plates.size]
   stones = grid.squares_named(stone_names)
-  var lines = helpers.timbers(shape).map(beam => beam.line)
+  var lines = helpers.lines(shape)
   for pair in 0..3 { lines = with_pair(lines, stones, 3 * seed + pair) }
   (lines, stones)
 }
@@ -208,8 +206,8 @@ test "when a beam is hung on a frame that's built so that it can't move, only th
   for seed in 0..90 {
     (lines, stones) = rigid_frame(stuck_plates + jointed_plates, seed)
     pendulum = pendulums(lines, stones).first() else continue
-    :loose(motion) = judge(Linkage.of((lines + [pendulum]).map(helpers.timber), stones))
-      else panic("the hung beam swings")
+    :loose(motion) =
+      judge(Linkage.of(lines + [pendulum], stones)) else panic("the hung beam swings")
     for beam in 0..=lines.size { expect motion.moves(beam) == (beam == lines.size) }
     tried += 1
   }
@@ -260,7 +258,7 @@ test "every random frame gets a verdict, and no taut one gives to a plain search
   var taut = 0
   for seed in 0..3000 {
     (lines, stones) = random_frame(seed)
-    linkage = Linkage.of(lines.map(helpers.timber), stones)
+    linkage = Linkage.of(lines, stones)
     verdict = judge(linkage)
     expect verdict is not :unsure
     if verdict is :taut(_) {
