@@ -15,11 +15,11 @@ pub fn Beam.letter_at(self, square: Square) -> u8? {
 }
 
 // A beam is written as its word and its two ends, as in "OAK A1 C3".
-pub fn Beam.text(self) -> Text { "{@word} {@line.start.name()} {@line.end().name()}" }
+pub fn Beam.text(self) -> Text { "{@word} {@line.name()}" }
 
 pub fn Beam.from_text(text: Str) -> Beam? {
   [word, start, end] = text.words().list() else return none
-  line = try grid.line_between(try grid.square_named(start), try grid.square_named(end))
+  line = try grid.line_named("{start} {end}")
   if word.size == line.size { Beam { word, line } } else { none }
 }
 
@@ -135,7 +135,7 @@ pub fn Frame.covers(self, square: Square) -> Bool { @beams.any(beam => beam.line
 pub fn Frame.has_beam_along(self, line: Line) -> Bool {
   claim result == any beam in @beams { lies_along(line, beam) }
 
-  @beams.any(beam => beam.line.covers(line.start) and beam.line.covers(line.end()))
+  @beams.any(beam => line.lies_along(beam.line))
 }
 
 pub fn Frame.letters_used(self) -> Int { grid.squares.count(square => @covers(square)) }

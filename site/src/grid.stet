@@ -81,6 +81,20 @@ pub fn Line.index_of(self, square: Square) -> Int? {
 
 pub fn Line.covers(self, square: Square) -> Bool { @index_of(square) is not none }
 
+pub fn Line.lies_along(self, other: Line) -> Bool {
+  claim result == every index in 0..@size { other.covers(@square(index)) }
+
+  other.covers(@start) and other.covers(@end())
+}
+
+// A line is named by its two ends, as in "A1 C3".
+pub fn Line.name(self) -> Text { "{@start.name()} {@end().name()}" }
+
+pub fn line_named(name: Str) -> Line? {
+  [start, end] = name.words().list() else return none
+  line_between(try square_named(start), try square_named(end))
+}
+
 pub fn in_order(lines: [Line]) -> List<Line> {
   claim is_permutation(result, lines)
 

@@ -4,13 +4,16 @@ import ./frame { Beam, Frame }
 import ./grid
 import ./judgment { Judgment }
 import ./plans { Plan }
+import ./sketch { Sketch }
 
-// Both maps are keyed by a plan's name. `best` has the fewest letters of any frame that has stood.
+// The maps are keyed by a plan's name. `best` has the fewest letters of any frame that has stood.
 pub type Progress {
   beams: Map<Text, List<Text>> = Map(),
   pub readonly best: Map<Text, Int> = Map(),
+  sketches: Map<Text, List<Text>> = Map(),
 }
   claim every method except [record] { identical(@best, old @best) }
+  claim every method except [keep] { identical(@beams, old @beams) }
 
 pub Progress is Json
 
@@ -32,6 +35,15 @@ pub fn Progress.frame_for(self, plan: Plan) -> Frame {
 
 pub fn Progress.keep(edit self, plan: Plan, beams: [Beam]) {
   @beams[plan.name] = beams.map(beam => beam.text())
+}
+
+pub fn Progress.sketch_for(self, plan: Plan) -> Sketch {
+  saved = @sketches.get(plan.name) else return Sketch()
+  Sketch.of(saved.filter_map(name => grid.line_named(name)))
+}
+
+pub fn Progress.keep_sketch(edit self, plan: Plan, sketch: Sketch) {
+  @sketches[plan.name] = sketch.lines.map(line => line.name())
 }
 
 // Only a frame that stood is recorded, for its own building and with the letters that it used.

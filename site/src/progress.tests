@@ -26,3 +26,17 @@ test "saved beams that break the rules are left out" {
   expect progress.frame_for(:hen_coop).beams.map(beam => beam.text())
     == ["SOIL C1 F4", "LOFT F4 I1"]
 }
+
+test "any sketch comes back from a save as it was" (seed: u16) {
+  sketch = Sketch.of(helpers.random_frame(seed).0)
+  var progress = Progress()
+  progress.keep_sketch(:stable, sketch)
+  loaded = json.decode<Progress>(json.encode(progress))
+  expect loaded.sketch_for(:stable) == sketch and loaded.sketch_for(:woodshed).lines.is_empty()
+}
+
+test "saved lines that break the rules are left out" {
+  var progress = Progress {}
+  progress.sketches["stable"] = ["A8 E8", "B8 D8", "A1 B1", "A1 K1", "A1 B3", "?", "C1 F4"]
+  expect progress.sketch_for(:stable).lines == helpers.lines("A8 E8, C1 F4")
+}
