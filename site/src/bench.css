@@ -2,14 +2,16 @@ section { outline: none }
 h3 { display: flex; align-items: baseline; gap: 0.6rem; margin: 0 0 0.5rem; font-size: 1.15rem }
 h3 small { font: 0.85rem var(--font-sans); color: var(--muted-foreground); letter-spacing: 0 }
 h3 .par { margin-left: auto; color: var(--chalk) }
+h3 button { align-self: center; margin: -0.3rem -0.5rem -0.3rem auto; font-family: var(--font-sans); letter-spacing: 0 }
 
 form { display: flex; flex-direction: row; align-items: stretch; gap: 0.4rem }
 form button { flex: none; height: auto; align-self: stretch }
 input { flex: 1; min-width: 0; height: 2.6rem; font: 700 1.15rem var(--font-letters); letter-spacing: 0.15em; text-transform: uppercase; background: white }
 
 /* It keeps its height, so that the tiles below don't move while they're being picked. */
-.guidance { display: grid; align-content: start; gap: 0.3rem; min-height: 4.4rem; margin-top: 0.5rem; font-size: 0.9rem }
+.guidance { display: grid; grid-template-columns: minmax(0, 1fr) auto; align-content: start; align-items: center; gap: 0.3rem; min-height: 4.4rem; margin-top: 0.5rem; font-size: 0.9rem }
 .chips { display: flex; flex-wrap: wrap; align-items: center; gap: 0.35rem }
+.hints { grid-column: 1 / -1 }
 .suggestion { font-family: var(--font-letters); color: var(--chalk) }
 
 .pile { display: grid; grid-template-columns: repeat(auto-fill, minmax(1.85rem, 1fr)); gap: 0.4rem 0.28rem }
@@ -30,4 +32,8 @@ input { flex: 1; min-width: 0; height: 2.6rem; font: 700 1.15rem var(--font-lett
 .tile:disabled { rotate: none; opacity: 1; color: #3d2a1a30; background: #3d2a1a0d; box-shadow: none }
 
 .offcut { display: inline-flex; align-items: center; gap: 0.3rem; width: auto; padding: 0.35rem 0.4rem 0.35rem 0.6rem; font-size: 0.85rem }
+.entry { display: inline-flex; color: var(--chalk); background: #1f5fae14; border: 2px dotted var(--chalk); border-radius: 1rem }
+.entry button { display: inline-flex; align-items: center; gap: 0.2rem; width: auto; padding: 0.3rem 0.55rem; font: 600 0.85rem var(--font-sans); color: inherit; border-radius: 1rem; opacity: 1 }
+.entry button:hover { background: #1f5fae22 }
+.entry.spelled { color: var(--muted-foreground); background: none; border-color: #3d2a1a40 }
 .tools { margin: 0.6rem 0 0 -0.5rem }

@@ -2,6 +2,7 @@
 import icons { Icon }
 import ./draft
 import ./grid { Line }
+import ./sketch { most_lines }
 import ./spelling
 import ./yard
 
@@ -15,11 +16,16 @@ pub view Bench() {
     <Guidance/>
   </section>
   <Pile/>
+  <SketchList/>
   <BeamList/>
 }
 
 fn lay() {
   if draft.lay() { Window.focus("grid") }
+}
+
+fn keep() {
+  if draft.keep() { Window.focus("grid") }
 }
 
 view WordField() {
@@ -67,7 +73,10 @@ view Guidance() {
       }
     </p>
     if draft.line is some(line) {
-      <div class="chips">
+      <button class="small keep" on.click={keep()}>
+        <Icon name={icons.pencil}/>"Keep this line"
+      </button>
+      <div class="chips hints">
         if @wants_suggestions { <Suggestions line={line}/> }
         <button class="link" on.click={@wants_suggestions = not @wants_suggestions}>
           if @wants_suggestions { "No more hints" } else { "Ask a neighbor for a word" }
@@ -124,6 +133,53 @@ view Pile() {
       }
     </div>
   </section>
+}
+
+view SketchList() {
+  <section aria-label="The sketch" tabindex="-1">
+    <h3>
+      "Sketch" <small class="kept">"{yard.kept.lines.size} of {most_lines} lines"</small>
+      if not yard.kept.lines.is_empty() {
+        <button class="ghost small" on.click={yard.rub_all_out()}>
+          <Icon name={icons.eraser}/>"Rub out the sketch"
+        </button>
+      }
+    </h3>
+    <div class="chips">
+      if yard.kept.lines.is_empty() {
+        <p class="muted">"Keep lines in chalk, and try a shape before you spell it."</p>
+      }
+      for line in yard.kept.lines key line.name() { <KeptLine line={line}/> }
+    </div>
+  </section>
+}
+
+view KeptLine(line: Line) {
+  live is_open = yard.open_lines.has(line)
+
+  fn mark(event: PointerEvent) {
+    if not @is_open { return }
+    draft.mark_along(line)
+
+    // On a phone, the keyboard would cover the pile.
+    if not event.touch { Window.focus("word") }
+    Window.scroll_into_view("scene")
+  }
+
+  <span class="entry" class.spelled={not @is_open}>
+    <button
+      class="plain"
+      aria-label={if @is_open { "Spell {line.name()}" } else { "{line.name()} is spelled" }}
+      aria-disabled={not @is_open}
+      on.click={mark(event)}
+    >
+      if not @is_open { <Icon name={icons.check}/> }
+      {line.name()}
+    </button>
+    <button class="plain" aria-label="Rub out {line.name()}" on.click={yard.rub_out(line)}>
+      <Icon name={icons.x}/>
+    </button>
+  </span>
 }
 
 view BeamList() {

@@ -132,6 +132,7 @@ fn square_under(event: PointerEvent) -> Square {
 fn describe(square: Square) -> Text {
   var parts: List<Text> = [square.name()]
   if yard.laid.letter_at(square) is some(letter) { parts.push("letter {Char(letter)}") }
+  if yard.open_lines.any(line => line.covers(square)) { parts.push("chalk") }
   if yard.plan.stones().has(square) { parts.push("stone") }
   if yard.plan.roof_points().has(square) { parts.push("roof point") }
   parts.join(", ")

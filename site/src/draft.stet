@@ -1,15 +1,17 @@
-// The beam that's being marked out and spelled, until it's laid.
+// The beam that's being marked out and spelled, until it's laid or its line is kept.
 import ./chalk { Chalk }
 import ./frame { Beam }
-import ./grid { Square }
+import ./grid { Line, Square }
 import ./spelling
 import ./yard
 
 pub var mark = Chalk.clear
 pub var typed = ""
 
+type Tried = nothing | laying | keeping
+
 // A word that's only begun gets no complaint, until someone tries to lay it.
-var was_tried = false
+var tried = Tried.nothing
 
 pub live line = @mark.line()
 pub live word = spelling.tidy(@typed)
@@ -21,29 +23,33 @@ pub live tiles: List<u8> = if @line is some(line) {
 }
 
 pub live objection: Text? = match @line {
-  some(line) if @was_tried or @word.size >= line.size => spelling.objection(yard.laid, line, @word)
-  none if @was_tried => "Mark a line on the grid first."
+  some(line) if @tried == :keeping => yard.kept.objection(line, yard.laid)
+  some(line) if @tried == :laying or @word.size >= line.size => spelling.objection(yard.laid, line, @word)
+  none if @tried != :nothing => "Mark a line on the grid first."
   else => none
 }
 
-pub fn press(square: Square) {
+pub fn press(square: Square) { mark_afresh(@mark.pressed(square)) }
+pub fn mark_along(kept: Line) { mark_afresh(:drawn(kept.start, kept)) }
+
+fn mark_afresh(next: Chalk) {
   // A word that was typed before there was any line is kept for the line that's coming.
   spell(if @line is none { @typed } else { "" })
-  @mark = @mark.pressed(square)
+  @mark = next
 }
 
 pub fn drag(from: Square, to: Square) { @mark = @mark.dragged(from, to) }
 
 pub fn spell(take text: Text) {
   @typed = text
-  @was_tried = false
+  @tried = :nothing
 }
 
 pub fn add_tile(letter: u8) {
   if @line is some(line) {
     spell(spelling.with_tile(yard.laid, line, @word, letter))
   } else {
-    @was_tried = true
+    @tried = :laying
   }
 }
 
@@ -58,9 +64,21 @@ pub fn rub_out() {
 
 // Returns false if there's an objection.
 pub fn lay() -> Bool {
-  @was_tried = true
+  @tried = :laying
   if @objection is none and @line is some(line) {
     yard.lay(Beam { word: @word, line })
+    rub_out()
+    return true
+  }
+
+  false
+}
+
+// Returns false if there's an objection.
+pub fn keep() -> Bool {
+  @tried = :keeping
+  if @objection is none and @line is some(line) {
+    yard.keep(line)
     rub_out()
     return true
   }

@@ -8,6 +8,7 @@ import ./neighbors { Neighbors, Ropes }
 import ./plans { Plan }
 import ./raising
 import ./scenery { Scenery, Terrain }
+import ./sketched { SketchedLine }
 import ./timber { RoofPoint, Stone, Timber }
 import ./yard
 
@@ -30,6 +31,11 @@ pub view Scene() {
       <Terrain plan={yard.plan}/>
       <Backdrop/>
       for square in yard.plan.stones() key square.name() { <Stone square={square}/> }
+      if raising.is_building {
+        <g class="sketch">
+          for line in yard.open_lines key line.name() { <SketchedLine line={line}/> }
+        </g>
+      }
       <Timbers/>
       if raising.stage is :hauling | :in_doubt {
         <Ropes roof_points={yard.plan.roof_points()} height={raising.height}/>

@@ -25,10 +25,29 @@ pub fn mark(tab: BrowserTab, ends: Str) {
 
 pub fn lay(tab: BrowserTab, beams: Str) {
   for beam in helpers.beams(beams) {
-    mark(tab, "{beam.line.start.name()} {beam.line.end().name()}")
+    mark(tab, beam.line.name())
     tab.type("Word", beam.word.lower_ascii())
     tab.press("enter")
   }
+}
+
+pub fn keep(tab: BrowserTab, lines: Str) {
+  for line in helpers.lines(lines) {
+    mark(tab, line.name())
+    tab.click("Keep this line")
+  }
+}
+
+// The lines in the sketch's list.
+pub fn kept(tab: BrowserTab) -> Text { tab.texts(css(".entry")).join(", ") }
+
+// The lines that are drawn in chalk.
+pub fn chalked(tab: BrowserTab) -> Text {
+  List
+    .filled_by(tab.count(css(".sketched")), index => {
+      tab.attribute(css(".sketch > :nth-child({index + 1})"), "data-line") else panic("it has no name")
+    })
+    .join(", ")
 }
 
 // The words in the picture, read letter by letter.

@@ -1,30 +1,38 @@
-// The building that's being worked on, and its frame.
+// The building that's being worked on, and its frame and sketch.
 import storage
 import extra/undo { History }
 import ./draft
 import ./frame { Beam, Frame }
+import ./grid { Line }
 import ./judgment { Judgment }
 import ./plans { Plan }
 import ./progress { Progress }
 import ./raising
+import ./sketch { Sketch }
 
 live saved = storage.slot("barn-of-words", Progress(), on.outside_change: start_afresh())
 live chosen = storage.slot<Text>("barn-of-words-plan", "", on.outside_change: start_afresh())
 
-// The changes that this tab has made to one building, and the beams that they left it with.
-data Trail { history: History<List<Beam>>, beams: List<Beam> }
+// All that Undo brings back.
+data Work { beams: List<Beam>, sketch: Sketch }
+
+// The changes that this tab has made to one building, and what they left it with.
+data Trail { history: History<Work>, work: Work }
 
 var trails = Map<Plan, Trail>()
 
-// Once another tab has changed the frame, going back along this tab's trail would erase its work.
-live history: History<List<Beam>> = match @trails.get(@plan) {
-  some(trail) if trail.beams == @laid.beams => trail.history
-  else => History<List<Beam>>.new()
+// Once another tab has changed the building, going back along this tab's trail would erase its work.
+live history: History<Work> = match @trails.get(@plan) {
+  some(trail) if trail.work == @work => trail.history
+  else => History<Work>.new()
 }
 
 pub live so_far = @saved.value
 pub live plan = Plan.from_name(@chosen.value) else Plan.woodshed
 pub live laid = @so_far.frame_for(@plan)
+pub live kept = @so_far.sketch_for(@plan)
+pub live open_lines = @kept.open_lines(@laid)
+live work = Work { beams: @laid.beams, sketch: @kept }
 pub live can_undo = @history.can_undo()
 pub live can_redo = @history.can_redo()
 
@@ -37,39 +45,60 @@ pub fn choose(next: Plan) {
 pub fn lay(beam: Beam) {
   var changed = copy @laid
   changed.lay(beam)
-  change_to(changed.beams)
+  change_beams(changed.beams)
 }
 
 pub fn take_down(beam: Beam) {
   var changed = copy @laid
   changed.take_down(beam)
-  change_to(changed.beams)
+  change_beams(changed.beams)
 }
 
-pub fn take_all_down() { change_to([]) }
+pub fn take_all_down() { change_beams([]) }
+
+pub fn keep(line: Line) {
+  var changed = copy @kept
+  changed.keep(line, @laid)
+  change_sketch(changed)
+}
+
+pub fn rub_out(line: Line) {
+  var changed = copy @kept
+  changed.rub_out(line)
+  change_sketch(changed)
+}
+
+pub fn rub_all_out() { change_sketch(Sketch()) }
 
 pub fn undo() {
-  var steps = copy @history, beams = copy @laid.beams
-  if steps.undo(edit beams) { save(beams, steps) }
+  var steps = copy @history, changed = copy @work
+  if steps.undo(edit changed) { save(changed, steps) }
 }
 
 pub fn redo() {
-  var steps = copy @history, beams = copy @laid.beams
-  if steps.redo(edit beams) { save(beams, steps) }
+  var steps = copy @history, changed = copy @work
+  if steps.redo(edit changed) { save(changed, steps) }
 }
 
 pub fn record(judgment: Judgment) { @saved.change(it => it.record(judgment)) }
 
-fn change_to(beams: [Beam]) {
+fn change_beams(beams: [Beam]) { change_to(Work { ..@work, beams }) }
+fn change_sketch(sketch: Sketch) { change_to(Work { ..@work, sketch }) }
+
+fn change_to(changed: Work) {
   var steps = copy @history
-  steps.record(@laid.beams)
-  save(beams, steps)
+  steps.record(@work)
+  save(changed, steps)
 }
 
-fn save(beams: [Beam], take steps: History<List<Beam>>) {
-  current = @plan
-  @trails[current] = Trail { history: steps, beams }
-  @saved.change(it => it.keep(current, beams))
+// Only the part that changed is written, as another tab may have just saved the other.
+fn save(changed: Work, take steps: History<Work>) {
+  (current, before) = (@plan, @work)
+  @trails[current] = Trail { history: steps, work: changed }
+  @saved.change(it => {
+    if changed.beams != before.beams { it.keep(current, changed.beams) }
+    if changed.sketch != before.sketch { it.keep_sketch(current, changed.sketch) }
+  })
 }
 
 // A chalk line or a verdict belongs to one frame, and goes when another takes its place.
