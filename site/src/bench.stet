@@ -2,6 +2,7 @@
 import icons { Icon }
 import ./draft
 import ./grid { Line }
+import ./pointing { Entry }
 import ./sketch { most_lines }
 import ./spelling
 import ./yard
@@ -149,7 +150,9 @@ view SketchList() {
       if yard.kept.lines.is_empty() {
         <p class="muted">"Keep lines in chalk, and try a shape before you spell it."</p>
       }
-      for line in yard.kept.lines key line.name() { <KeptLine line={line}/> }
+      for line in yard.kept.lines key line.name() {
+        <Entry line={line}><KeptLine line={line}/></Entry>
+      }
     </div>
   </section>
 }
@@ -193,13 +196,15 @@ view BeamList() {
         <p class="muted">"None yet. A stone is a good place to start."</p>
       }
       for beam in yard.laid.beams key beam.text() {
-        <button
-          class="plain offcut"
-          aria-label="Take down {beam.text()}"
-          on.click={yard.take_down(beam)}
-        >
-          {beam.word}<Icon name={icons.x}/>
-        </button>
+        <Entry line={beam.line}>
+          <button
+            class="plain offcut"
+            aria-label="Take down {beam.text()}"
+            on.click={yard.take_down(beam)}
+          >
+            {beam.word}<Icon name={icons.x}/>
+          </button>
+        </Entry>
       }
     </div>
     <div class="chips tools">

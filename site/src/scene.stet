@@ -6,6 +6,7 @@ import ./grid
 import ./motion { Motion }
 import ./neighbors { Neighbors, Ropes }
 import ./plans { Plan }
+import ./pointing { Halos }
 import ./raising
 import ./scenery { Scenery, Terrain }
 import ./sketched { SketchedLine }
@@ -45,6 +46,7 @@ pub view Scene() {
         for square in yard.plan.roof_points() key square.name() {
           <RoofPoint square={square} is_reached={yard.laid.covers(square)}/>
         }
+        <Halos/>
         <Board/>
       }
     </svg>

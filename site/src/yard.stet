@@ -21,7 +21,8 @@ data Trail { history: History<Work>, work: Work }
 
 var trails = Map<Plan, Trail>()
 
-// Once another tab has changed the building, going back along this tab's trail would erase its work.
+// Once another tab has changed the building, going back along this tab's trail would erase its
+// work.
 live history: History<Work> = match @trails.get(@plan) {
   some(trail) if trail.work == @work => trail.history
   else => History<Work>.new()

@@ -131,7 +131,7 @@ test "every change can be undone and redone, until another tab changes that same
       :take_down | :other_takes_down if versions.now.is_empty() => {}
       :take_down => {
         word = tab.texts(css(".offcut"))[0]
-        tab.click(css(".offcut:first-child"))
+        tab.click(css(":first-child > .offcut"))
         versions = Versions {
           earlier: versions.earlier + [versions.now],
           now: versions.now[word.size..],
@@ -139,7 +139,7 @@ test "every change can be undone and redone, until another tab changes that same
       }
       :other_takes_down => {
         word = other.texts(css(".offcut"))[0]
-        other.click(css(".offcut:first-child"))
+        other.click(css(":first-child > .offcut"))
         versions = Versions { now: versions.now[word.size..] }
       }
       :undo => if versions.earlier.pop() is some(before) {
