@@ -11,11 +11,13 @@ import ./plan_tabs { PlanTabs }
 import ./plans
 import ./raising
 import ./scene { Scene }
+import ./trial { Trial }
 import ./verdict
 import ./yard
 
-// No handler can go around a Judgment, by judging a frame or saving a result in another way.
-claim never uses verdict.judge except [Judgment.of]
+// No handler can go around a Judgment, by judging a frame or saving a result in another way. A
+// Trial judges too, but it can't be recorded.
+claim never uses verdict.judge except [Judgment.of, Trial.of]
 claim never uses Storage.set except [yard.choose, yard.save, yard.record]
 
 type Shortcut = rub_out | undo | redo
