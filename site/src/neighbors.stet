@@ -21,7 +21,7 @@ const feet = 9.25
 const grip = 8.5
 
 table arms(stage: Stage) -> Literal {
-  :building             => "M -13 -84 L -22 -52 M 13 -84 L 30 -62"
+  :building or :trying or :tried(_) => "M -13 -84 L -22 -52 M 13 -84 L 30 -62"
   :hauling or :in_doubt => "M -8 -84 L 30 -72 M 10 -86 L 44 -86"
   :standing(_)          => "M -13 -86 L -36 -124 M 13 -86 L 36 -124"
   :folding(_)           => "M -13 -86 L -36 -98 L -19 -113 M 13 -86 L 36 -98 L 19 -113"
@@ -74,7 +74,7 @@ view Figure(neighbor: Neighbor, stage: Stage) {
         d="M -13 -94 h 6 v 14 h 14 v -14 h 6 v 28 l 6 4 v 22 h -38 v -22 l 6 -4 Z"
       />
     }
-    if stage is :building {
+    if stage is :building or stage.is_trial() {
       <ellipse class="rope" cx="33" cy="-44" rx="11" ry="20"/>
       <ellipse class="rope" cx="37" cy="-41" rx="14" ry="23"/>
     }

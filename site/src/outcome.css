@@ -9,6 +9,8 @@ footer button, .ready button { flex: 1 0 auto; min-height: 2.8rem; font-size: 1r
 
 .ready { position: sticky; bottom: 0; display: flex; align-items: center; margin-top: auto; padding: 0.75rem 0; background: var(--paper) }
 .reach { display: flex; align-items: center; gap: 0.35rem; font-size: 0.9rem }
+.ready:has(.above) { flex-wrap: wrap; row-gap: 0.4rem }
+.above { flex-basis: 100% }
 .reach :global(svg) { fill: #ffc531; color: #a86c00 }
 
 .score { display: flex; align-items: center; gap: 0.75rem; padding: 0.75rem; border-radius: 8px; background: #3d2a1a0d }

@@ -1,8 +1,10 @@
-// The button that raises the frame, and what the page says about how that went.
+// The buttons that raise the frame or try the sketch, and what the page says about how that went.
 import icons { Icon }
+import ./grid { Line }
 import ./motion { Motion }
 import ./plans { Plan }
 import ./raising
+import ./trial { Trial }
 import ./yard
 
 pub view Outcome() {
@@ -13,6 +15,8 @@ pub view Outcome() {
       :standing(is_taut) => <Success is_taut={is_taut}/>
       :folding(motion) => <Failure motion={motion}/>
       :in_doubt => <Doubt/>
+      :trying => <p>"The neighbors are sizing it up…"</p>
+      :tried(trial) => <Forecast trial={trial}/>
     }
   </section>
 }
@@ -26,9 +30,15 @@ view RaiseButton() {
     raising.raise()
   }
 
-  <p class="reach">
+  fn try_sketch() {
+    Window.scroll_into_view("scene")
+    raising.try_sketch()
+  }
+
+  <p class="reach" class.above={not yard.open_lines.is_empty()}>
     <Icon name={icons.star}/>"{@reached} of {@points.size.with_noun("roof point", "roof points")}"
   </p>
+  if not yard.open_lines.is_empty() { <button on.click={try_sketch()}>"Try the sketch"</button> }
   <button class="primary" disabled={not yard.plan.is_reached_by(yard.laid)} on.click={raise()}>
     "Raise the frame"
   </button>
@@ -76,9 +86,12 @@ view Score(letters: Int, par: Int) {
 
 view Failure(motion: Motion) {
   <h3>"It folds!"</h3>
-  <p class="moved">
-    "Every peg held, but {listed(raising.loose_beams.map(beam => beam.word))} could still move."
-  </p>
+  <p class="moved">"Every peg held, but {loose_parts()} could still move."</p>
+  <Replay motion={motion}/>
+  <BackToWork/>
+}
+
+view Replay(motion: Motion) {
   <div class="replay">
     <button class="icon" aria-label="Watch it again" on.click={raising.play_fold()}>
       <Icon name={icons.rotate_ccw}/>
@@ -93,9 +106,6 @@ view Failure(motion: Motion) {
     />
   </div>
   <blockquote>"“{remedy(motion)}”"</blockquote>
-  <footer>
-    <button class="primary" autofocus on.click={back_to_work()}>"Back to work"</button>
-  </footer>
 }
 
 view Doubt() {
@@ -103,6 +113,44 @@ view Doubt() {
   <p>
     "Nobody can make it fold, but nobody dares let go of the ropes. Add a brace, and try again."
   </p>
+  <BackToWork/>
+}
+
+view Forecast(trial: Trial) {
+  match trial.verdict {
+    :braced | :taut(_) => <h3>"It would hold"</h3>
+    :loose(motion) => {
+      <h3>"It would fold"</h3>
+      <p class="moved">"Every peg would hold, but {loose_parts()} could still move."</p>
+      <Replay motion={motion}/>
+    }
+    :unsure => {
+      <h3>"Too close to call"</h3>
+      <p>"Nobody can make it fold, but nobody can be sure that it would stand. Add a brace."</p>
+    }
+  }
+  <Tally trial={trial}/>
+  <BackToWork/>
+}
+
+view Tally(trial: Trial) {
+  live letters = trial.letters()
+  live pile = trial.frame.pile.size
+
+  <p class="score tally">
+    <span>
+      <strong>
+        "{trial.stars()} of {trial.plan.roof_points().size} stars, and {@letters} letters. "
+      </strong>
+      "That's {if @letters <= trial.plan.par { "within" } else { "over" }} the ribbon's {trial.plan.par}."
+      if @letters > @pile {
+        <span class="danger">" It's more than the whole pile of {@pile}."</span>
+      }
+    </span>
+  </p>
+}
+
+view BackToWork() {
   <footer>
     <button class="primary" autofocus on.click={back_to_work()}>"Back to work"</button>
   </footer>
@@ -125,17 +173,27 @@ fn remedy(motion: Motion) -> Text {
     return "A frame has to be pegged to at least two stones."
   }
 
-  for beam in yard.laid.beams {
-    index = motion.linkage.place_of(beam.line)
+  for (line, name) in parts() {
+    index = motion.linkage.place_of(line)
     own = joints.filter(peg => peg.beam == index or peg.other == index)
     match Set.of(own.map(peg => peg.square)).size {
-      0 => return "{beam.word} isn't pegged to anything."
-      1 => return "{beam.word} has only one peg, and swings on it."
+      0 => return "{name} isn't pegged to anything."
+      1 => return "{name} has only one peg, and swings on it."
       else => {}
     }
   }
 
   "Pegs swivel, so any shape with four sides or more can sag. Brace a corner, and make a triangle."
+}
+
+// What was judged. A beam goes by its word, and an open line by its ends.
+fn parts() -> List<(Line, Text)> {
+  yard.laid.beams.map(beam => (beam.line, beam.word))
+    + raising.on_trial.map(line => (line, line.name()))
+}
+
+fn loose_parts() -> Text {
+  listed(parts().filter(((line, _)) => raising.loose_lines.has(line)).map(((_, name)) => name))
 }
 
 fn listed(names: [Text]) -> Text {

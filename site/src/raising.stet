@@ -1,11 +1,16 @@
-// The neighbors haul the frame up, let go, and watch what it does.
+// The neighbors haul the frame up, let go, and watch what it does. Or they try the sketch.
 import math { pi }
+import worker
 import ./draft
 import ./fold { poses_a_second }
 import ./frame { Beam }
+import ./grid { Line }
 import ./judgment { Judgment }
+import ./motion { Motion }
+import ./plans { Plan }
 import ./pose { Linkage, Pose }
 import ./stages { Attempt }
+import ./trial { Trial }
 import ./yard
 
 // A frame that's lying on the grass looks this much of its height.
@@ -15,19 +20,31 @@ var attempt = Attempt.not_begun
 pub var height = 1.0
 pub var pose_index = 0
 
-// The beams of the last frame that failed, and those of them that moved.
-var failed: List<Beam> = []
-var moved: List<Beam> = []
+// What an attempt is about. Only a trial has open lines, since chalk has no part in a raising.
+data Subject { plan: Plan, beams: List<Beam>, open_lines: List<Line>? = none }
 
-pub live stage = @attempt.stage_for(yard.plan, yard.laid)
-pub live linkage = Linkage.in_order(yard.laid.lines(), yard.plan.stones())
+// These are of the latest attempt.
+var subject: Subject? = none
+var moved: List<Line> = []
+
+live is_unchanged = @subject is some(then)
+  and then.plan == yard.plan
+  and then.beams == yard.laid.beams
+  and (then.open_lines else yard.open_lines) == yard.open_lines
+
+pub live stage = @attempt.stage_for(yard.plan, yard.laid, yard.open_lines)
 pub live is_building = @stage is :building
+pub live falling: Motion? = @stage.fold()
+
+// The open lines that are pegged into the frame, for as long as they're on trial.
+pub live on_trial: List<Line> = if @stage.is_trial() { yard.open_lines } else { [] }
+pub live linkage = Linkage.in_order(yard.laid.lines() + @on_trial, yard.plan.stones())
 
 // These stay marked until the frame is changed, to show where it needs work.
-pub live loose_beams: List<Beam> = if @failed == yard.laid.beams { @moved } else { [] }
+pub live loose_lines: List<Line> = if @is_unchanged { @moved } else { [] }
 
 // Only a Motion's own poses are shown. A blend of two of them would pull the pegs apart a little.
-pub live shown: Pose = if @stage is :folding(motion) {
+pub live shown: Pose = if @falling is some(motion) {
   motion.poses[@pose_index]
 } else {
   @linkage.as_laid()
@@ -37,9 +54,7 @@ pub action raise() {
   skip if running
 
   if not @is_building or not yard.plan.is_reached_by(yard.laid) { return }
-  draft.rub_out()
-  @moved = []
-  @attempt = :hauling
+  begin(:hauling, Subject { plan: yard.plan, beams: yard.laid.beams })
   await animate(0.5, part => @height = 1.0 - (1.0 - lying_flat) * part * part)
   await sleep(300ms)
 
@@ -53,16 +68,40 @@ pub action raise() {
 fn let_go(judgment: Judgment) {
   @attempt = :judged(judgment)
   if judgment.stands() { yard.record(judgment) }
-  :loose(motion) = judgment.verdict else return
-  @failed = judgment.frame.beams
-  @moved = judgment.frame.beams.filter(beam => motion.moves(motion.linkage.place_of(beam.line)))
+  show_any_fold()
+}
+
+pub action try_sketch() {
+  skip if running
+
+  (plan, frame, open_lines) = (yard.plan, yard.laid, yard.open_lines)
+  if not @is_building or open_lines.is_empty() { return }
+  begin(:trying, Subject { plan, beams: frame.beams, open_lines })
+
+  // There's no hauling to hide the wait, so a worker judges it, if one can be had.
+  trial =
+    await worker.run(() => Trial.of(plan, frame, open_lines)) else Trial.of(plan, frame, open_lines)
+  @attempt = :tried(trial)
+  show_any_fold()
+}
+
+fn begin(first_step: Attempt, about: Subject) {
+  draft.rub_out()
+  @subject = about
+  @moved = []
+  @attempt = first_step
+}
+
+fn show_any_fold() {
+  motion = @falling else return
+  @moved = motion.linkage.lines.filter(line => motion.moves(motion.linkage.place_of(line)))
   play_fold()
 }
 
 pub action play_fold() {
   restart if running
 
-  last = if @stage is :folding(motion) { motion.poses.size - 1 } else { return }
+  last = if @falling is some(motion) { motion.poses.size - 1 } else { return }
   @pose_index = 0
   await animate(
     F64(last) / F64(poses_a_second),
@@ -77,9 +116,15 @@ pub fn show_pose(index: Int) {
 
 pub fn back_to_work() {
   raise.stop()
+  try_sketch.stop()
   play_fold.stop()
   @attempt = :not_begun
   @height = 1.0
+}
+
+// Another tab has saved something. If that was only chalk, it doesn't stop a raising.
+pub fn drop_if_changed() {
+  if not @is_unchanged { back_to_work() }
 }
 
 // Calls `show` on each frame with the part of the time that has passed, which ends at exactly 1.

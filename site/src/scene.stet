@@ -7,6 +7,7 @@ import ./motion { Motion }
 import ./neighbors { Neighbors, Ropes }
 import ./plans { Plan }
 import ./pointing { Halos }
+import ./pose { Placement }
 import ./raising
 import ./scenery { Scenery, Terrain }
 import ./sketched { SketchedLine }
@@ -18,7 +19,7 @@ const farthest_zoom = 0.45
 
 pub view Scene() {
   live raised = Plan.all.filter(plan => plan != yard.plan and yard.so_far.award(plan) != :not_yet)
-  live zoom = if raising.stage is :folding(motion) { zoom_for(motion) } else { 1.0 }
+  live zoom = if raising.falling is some(motion) { zoom_for(motion) } else { 1.0 }
 
   <div id="scene" class="scene" class.building={raising.is_building}>
     <svg
@@ -32,16 +33,17 @@ pub view Scene() {
       <Terrain plan={yard.plan}/>
       <Backdrop/>
       for square in yard.plan.stones() key square.name() { <Stone square={square}/> }
-      if raising.is_building {
-        <g class="sketch">
-          for line in yard.open_lines key line.name() { <SketchedLine line={line}/> }
-        </g>
-      }
+      if raising.is_building or raising.stage.is_trial() { <OpenLines/> }
       <Timbers/>
       if raising.stage is :hauling | :in_doubt {
         <Ropes roof_points={yard.plan.roof_points()} height={raising.height}/>
       }
       <Neighbors stage={raising.stage}/>
+      if raising.stage is :tried(trial) and raising.falling is none {
+        for square in yard.plan.roof_points() key square.name() {
+          <RoofPoint square={square} is_reached={trial.covers(square)}/>
+        }
+      }
       if raising.is_building {
         for square in yard.plan.roof_points() key square.name() {
           <RoofPoint square={square} is_reached={yard.laid.covers(square)}/>
@@ -75,7 +77,7 @@ view Backdrop() {
       <path class="outline" d="{path_through(yard.plan.walls())} Z"/>
       <GridLines/>
     }
-    :folding(_) => {
+    :folding(_) | :tried(_) if raising.falling is not none => {
       for index, line in raising.linkage.lines key index {
         <path class="as-laid" d={path_through([line.start, line.end()])}/>
       }
@@ -84,8 +86,22 @@ view Backdrop() {
       <Party plan={yard.plan}/>
       <Cladding plan={yard.plan}/>
     }
-    :hauling | :in_doubt => {}
+    else => {}
   }
+}
+
+view OpenLines() {
+  <g class="sketch">
+    for line in yard.open_lines key line.name() {
+      is_on_trial = raising.on_trial.has(line)
+      <SketchedLine
+        line={line}
+        joints={if is_on_trial { raising.linkage.joints } else { [] }}
+        placement={if is_on_trial { raising.shown[raising.linkage.place_of(line)] } else { Placement {} }}
+        is_loose={raising.loose_lines.has(line)}
+      />
+    }
+  </g>
 }
 
 view Timbers() {
@@ -95,7 +111,7 @@ view Timbers() {
         beam={beam}
         joints={raising.linkage.joints}
         placement={raising.shown[raising.linkage.place_of(beam.line)]}
-        is_loose={raising.loose_beams.has(beam)}
+        is_loose={raising.loose_lines.has(beam.line)}
       />
     }
   </g>

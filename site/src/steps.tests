@@ -55,7 +55,15 @@ pub fn drawn(tab: BrowserTab) -> Text { tab.texts(css(".beam text")).join("") }
 
 // Where the picture puts one of a beam's squares, by its "matrix(A B C D E F)".
 pub fn drawn_at(tab: BrowserTab, word: Str, square: Str) -> Point {
-  transform = tab.attribute(css("[data-word={word}]"), "transform") else panic("it isn't drawn")
+  placed(tab, "[data-word={word}]", square)
+}
+
+pub fn chalked_at(tab: BrowserTab, line: Str, square: Str) -> Point {
+  placed(tab, "[data-line='{line}']", square)
+}
+
+fn placed(tab: BrowserTab, selector: Str, square: Str) -> Point {
+  transform = tab.attribute(css(selector), "transform") else panic("it isn't drawn")
   parts = transform.replace("(", " ").replace(")", " ")
   [a, b, c, d, e, f] = parts.words().list().filter_map(part => part.to_float())
     else panic("the transform has another form")
@@ -76,4 +84,12 @@ pub fn raise(tab: BrowserTab) -> Text {
   tab.click("Raise the frame")
   wait(4s)
   tab.texts(css(".outcome h3"))[0]
+}
+
+// Tries the sketch, and returns the verdict's heading and the tally.
+pub fn try_sketch(tab: BrowserTab) -> List<Text> {
+  tab.set_frame_rate(10)
+  tab.click("Try the sketch")
+  wait(100ms)
+  tab.texts(css(".outcome h3, .tally"))
 }

@@ -10,7 +10,7 @@ import ./progress { Progress }
 import ./raising
 import ./sketch { Sketch }
 
-live saved = storage.slot("barn-of-words", Progress(), on.outside_change: start_afresh())
+live saved = storage.slot("barn-of-words", Progress(), on.outside_change: catch_up())
 live chosen = storage.slot<Text>("barn-of-words-plan", "", on.outside_change: start_afresh())
 
 // All that Undo brings back.
@@ -105,5 +105,10 @@ fn save(changed: Work, take steps: History<Work>) {
 // A chalk line or a verdict belongs to one frame, and goes when another takes its place.
 fn start_afresh() {
   raising.back_to_work()
+  draft.rub_out()
+}
+
+fn catch_up() {
+  raising.drop_if_changed()
   draft.rub_out()
 }
