@@ -12,7 +12,6 @@ input { flex: 1; min-width: 0; height: 2.6rem; font: 700 1.15rem var(--font-lett
 .guidance { display: grid; grid-template-columns: minmax(0, 1fr) auto; align-content: start; align-items: center; gap: 0.3rem; min-height: 4.4rem; margin-top: 0.5rem; font-size: 0.9rem }
 .chips { display: flex; flex-wrap: wrap; align-items: center; gap: 0.35rem }
 .hints { grid-column: 1 / -1 }
-.suggestion { font-family: var(--font-letters); color: var(--chalk) }
 
 .pile { display: grid; grid-template-columns: repeat(auto-fill, minmax(1.85rem, 1fr)); gap: 0.4rem 0.28rem }
 

@@ -5,9 +5,8 @@ import ./grid { Line }
 import ./pointing { Entry }
 import ./sketch { most_lines }
 import ./spelling
+import ./suggestions { Suggestions }
 import ./yard
-
-const most_suggestions = 6
 
 var wants_suggestions = false
 
@@ -23,6 +22,11 @@ pub view Bench() {
 
 fn lay() {
   if draft.lay() { Window.focus("grid") }
+}
+
+fn lay_word(word: Str) {
+  draft.spell(word)
+  lay()
 }
 
 fn keep() {
@@ -77,34 +81,16 @@ view Guidance() {
       <button class="small keep" on.click={keep()}>
         <Icon name={icons.pencil}/>"Keep this line"
       </button>
-      <div class="chips hints">
-        if @wants_suggestions { <Suggestions line={line}/> }
+      <div class="chips hints" class.asked={@wants_suggestions} aria-live="polite">
+        if @wants_suggestions {
+          <Suggestions line={line} on.pick={lay_word(value)}/>
+        }
         <button class="link" on.click={@wants_suggestions = not @wants_suggestions}>
           if @wants_suggestions { "No more hints" } else { "Ask a neighbor for a word" }
         </button>
       </div>
     }
   </div>
-}
-
-view Suggestions(line: Line) {
-  live fitting = spelling.fitting_words(yard.laid, line)
-  live count = min(@fitting.size, most_suggestions)
-
-  if @count == 0 { <em>"“Nothing fits there. Try another line.”"</em> }
-  for i in 0..@count {
-    // They're spread through the list, or they'd all begin with A.
-    word = @fitting[i * @fitting.size / @count]
-    <button
-      class="small suggestion"
-      on.click={
-        draft.spell(word)
-        lay()
-      }
-    >
-      {word}
-    </button>
-  }
 }
 
 view Pile() {

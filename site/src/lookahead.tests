@@ -111,3 +111,18 @@ test "a sketch can take the very last letter" {
   question = Question { frame, open_lines: lines("A8 F8, A7 F7"), line: line("A6 D6") }
   expect offered(settled(question)).size == 6
 }
+
+test "many words fit a line, though few or none leave a way to finish" {
+  shed = Frame.of(plans.pile_for(:woodshed), Plan.woodshed.head_start())
+  expect spelling.fitting_words(shed, line("D1 H5")).size == 13
+  expect offered(settled(Question {
+    frame: shed,
+    open_lines: lines("D1 H5, D3 H3"),
+    line: line("D1 H5"),
+  })) == ["DOTES"]
+
+  bridge = Frame.of(plans.pile_for(:bridge), helpers.beams("BOARD B5 F5"))
+  open_lines = lines("D5 J5, H5 K2, I6 I4, A2 D5")
+  expect spelling.fitting_words(bridge, line("A2 D5")).size == 24
+  expect settled(Question { frame: bridge, open_lines, line: line("A2 D5") }) is :cannot_finish
+}

@@ -1,0 +1,1 @@
+.suggestion { font-family: var(--font-letters); color: var(--chalk) }
