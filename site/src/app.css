@@ -22,11 +22,14 @@ h2 { margin: 0; font-size: 1.7rem; color: var(--barn-red) }
   .page { display: block; height: auto; min-height: 100dvh }
   header { padding: 0.25rem 0.75rem }
   h1 { font-size: 1.25rem }
+  .help { height: 2.2rem; min-height: 0 }
   main { display: block }
   aside { gap: 0.6rem; padding: 0.6rem 0.75rem 0; overflow: visible }
   h2 { font-size: 1.3rem }
 
-  /* While a word is being spelled, the grid and the pile both have to fit on the screen. */
+  /* While a word is being spelled, the grid and the pile both have to fit on the screen. The
+     bench covers the neighbors, since the grid mustn't move in the middle of a drag. */
+  .spelling { position: relative; margin-top: calc(-0.155 * min(95.5vw, 62dvh)); background: var(--paper) }
   .spelling hgroup { display: none }
   .spelling :global(.outcome.ready) { position: static }
 }

@@ -11,7 +11,12 @@ input { flex: 1; min-width: 0; height: 2.6rem; font: 700 1.15rem var(--font-lett
 /* It keeps its height, so that the tiles below don't move while they're being picked. */
 .guidance { display: grid; grid-template-columns: minmax(0, 1fr) auto; align-content: start; align-items: center; gap: 0.3rem; min-height: 4.4rem; margin-top: 0.5rem; font-size: 0.9rem }
 .chips { display: flex; flex-wrap: wrap; align-items: center; gap: 0.35rem }
+.guidance p { margin: 0 }
 .hints { grid-column: 1 / -1 }
+
+/* Hints take two rows, whether or not they've come yet. */
+.asked { display: grid; grid-template: repeat(2, minmax(1.9rem, auto)) / repeat(4, 1fr) }
+.asked .link { grid-area: 2 / 3 / 3 / 5; justify-self: end; min-height: 0 }
 
 .pile { display: grid; grid-template-columns: repeat(auto-fill, minmax(1.85rem, 1fr)); gap: 0.4rem 0.28rem }
 
@@ -36,3 +41,11 @@ input { flex: 1; min-width: 0; height: 2.6rem; font: 700 1.15rem var(--font-lett
 .entry button:hover { background: #1f5fae22 }
 .entry.spelled { color: var(--muted-foreground); background: none; border-color: #3d2a1a40 }
 .tools { margin: 0.6rem 0 0 -0.5rem }
+
+/* The focus mustn't end up behind the buttons at the foot. */
+.entry button, .offcut, .tools button { scroll-margin-bottom: 7rem }
+
+@media (max-width: 760px) {
+  .pile { row-gap: 0.3rem }
+  .tile { aspect-ratio: 8 / 7 }
+}

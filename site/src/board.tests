@@ -1,4 +1,4 @@
-import test_tabs { BrowserTab, css, open_blank_tab, open_tab }
+import test_tabs { BrowserTab, css, open_blank_tab, open_tab, wait }
 import ./helpers
 import ./steps { drawn, guidance, mark }
 
@@ -76,4 +76,50 @@ test "on a phone, the largest pile fits below the grid while a word is spelled" 
   mark(tab, "A1 A4")
   pile = tab.bounding_box(css(".pile"))
   expect pile.y + pile.height - tab.bounding_box(css("header")).y <= 844.0
+}
+
+fn expect_in_view(tab: BrowserTab) {
+  var above = 0.0
+  for part in ["#grid", "#word", ".pile"] {
+    box = tab.bounding_box(css(part))
+    expect above <= box.y and box.y + box.height <= 800.0
+    above = box.y + box.height
+  }
+
+  expect not tab.overflows_horizontally(css("html"))
+}
+
+test "on a phone, a finger keeps a line and marks it again, with the grid, word and pile in view" {
+  set_time_limit(120s)
+  tab = open_blank_tab()
+  tab.add_touch_screen()
+  tab.resize(390, 800)
+  tab.visit("/")
+  tab.tap("Great Barn")
+  grid = tab.bounding_box(css("#grid"))
+  (from, to) = (spot(tab, "C7"), spot(tab, "I7"))
+  tab.finger_down(css("#grid"), from.0, from.1)
+  tab.finger_move(css("#grid"), to.0, to.1)
+  tab.finger_up()
+  expect tab.bounding_box(css("#grid")) == grid
+  expect_in_view(tab)
+
+  tab.tap("Ask a neighbor for a word")
+  expect tab.count(css(".suggestion")) == 6
+  expect_in_view(tab)
+  tab.tap("Keep this line")
+  steps.lay(tab, "HORSES A3 F8")
+  tab.focus("Take all down")
+  tab.tap("Spell C7 I7")
+  expect not tab.is_focused("Word")
+  pile = tab.bounding_box(css(".pile"))
+  wait(300ms)
+  expect tab.count(css(".suggestion")) == 6 and tab.bounding_box(css(".pile")) == pile
+  expect_in_view(tab)
+
+  // This gets the longest of the objections. It all fits even below the header.
+  tab.type("Word", "hammock")
+  expect guidance(tab).starts_with("HAMMOCK doesn't fit")
+  lowest = tab.bounding_box(css(".pile"))
+  expect lowest.y + lowest.height - tab.bounding_box(css("header")).y <= 800.0
 }

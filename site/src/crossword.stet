@@ -2,7 +2,6 @@
 import ./frame { Beam, Frame }
 import ./grid { Line, Square }
 import ./spelling
-import ./words
 
 pub const alphabet = 26
 
@@ -20,8 +19,8 @@ data Slot {
   blanks: List<Int>,
   // `having[i][letter]` is the words that put that letter in the line's blank number i.
   having: List<List<Bits>>,
-  // `within[letter][n]` is the words that take no more than n of that letter from the pile. It stops
-  // where that would be all of them.
+  // `within[letter][n]` is the words that take no more than n of that letter from the pile. It
+  // stops where that would be all of them.
   within: List<List<Bits>>,
 }
 

@@ -23,6 +23,21 @@ pub view Help(on.close, children: view()) {
       </li>
       <li>"Use few enough letters, and you win a blue ribbon."</li>
     </ul>
+    <h3>"Sketch it first"</h3>
+    <ul>
+      <li>
+        "Mark a line and press “Keep this line” to chalk it in, with no word. A sketch has room for 12, takes no letters, and holds nothing up."
+      </li>
+      <li>
+        "“Try the sketch” tells you whether your beams and chalk lines would hold together, and how many letters they'd take."
+      </li>
+      <li>
+        "Pick a line from the sketch's list to spell it, or its × to rub it out. Point at a line or a beam in its list, or rest a finger on it, to find it in the picture."
+      </li>
+      <li>
+        "While there's chalk to spell, a neighbor only offers words that leave a way to spell the rest."
+      </li>
+    </ul>
     <div class="wide-only">children()</div>
     <button class="primary" on.click={on.close()}>"Let's build"</button>
   </dialog.Dialog>

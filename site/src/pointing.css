@@ -1,2 +1,2 @@
 span { display: inline-flex }
-.halo { fill: #ffffff40; stroke: #7b2fbe; stroke-width: 10; filter: drop-shadow(0 0 8px white) }
+.halo { fill: none; stroke: #7b2fbe; stroke-width: 10; filter: drop-shadow(0 0 8px white) }

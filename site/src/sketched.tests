@@ -115,3 +115,14 @@ test "chalk doesn't reach a star" {
   tab.click("Woodshed")
   expect chalked(tab) == "" and kept(tab) == ""
 }
+
+test "a line can be kept, marked and rubbed out by keyboard alone" {
+  tab = open_tab("/")
+  steps.mark(tab, "F5 H3")
+  for key in ["tab", "tab", "enter"] { tab.press(key) }
+  expect kept(tab) == "F5 H3" and tab.is_focused(css("#grid"))
+  tab.press_in("Spell F5 H3", "enter")
+  expect guidance(tab).starts_with("3 letters, sloping down.") and tab.is_focused("Word")
+  tab.press_in("Rub out F5 H3", "enter")
+  expect kept(tab) == ""
+}

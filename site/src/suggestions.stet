@@ -70,8 +70,8 @@ view LookingAhead(question: Question, on.pick: Text) {
   } else {
     match @so_far {
       :nothing_fits => <NothingFits/>
-      :cannot_finish => <em>"“Words fit there, but the rest of the sketch can't be finished.”"</em>
-      :unsure => <em>"“I'm not sure. I haven't found a way to finish the sketch.”"</em>
+      :cannot_finish => <em>"“Words fit, but then the rest can't be finished.”"</em>
+      :unsure => <em>"“I'm not sure. I haven't found a way to finish.”"</em>
       :offers(found) => {
         for hint in found key hint.beam.word {
           <button class="small suggestion" on.click={on.pick(hint.beam.word)}>

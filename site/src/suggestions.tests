@@ -44,7 +44,7 @@ test "he says when the rest can't be finished, and with no sketch he offers what
   steps.lay(tab, "BOARD B5 F5")
   tab.click("Spell A2 D5")
   tab.click(ask)
-  expect answer(tab) == ["“Words fit there, but the rest of the sketch can't be finished.”"]
+  expect answer(tab) == ["“Words fit, but then the rest can't be finished.”"]
 
   tab.click("Take down BOARD B5 F5")
   tab.click("Rub out the sketch")
@@ -97,7 +97,7 @@ test "he gives up after two seconds, and a word can be typed while he thinks" {
   wait(900ms)
   expect heard(tab) == [thinking] and tab.texts(css(".chalk text")).join("") == "BAR"
   wait(200ms)
-  expect heard(tab) == ["“I'm not sure. I haven't found a way to finish the sketch.”"]
+  expect heard(tab) == ["“I'm not sure. I haven't found a way to finish.”"]
 }
 
 test "after two seconds he offers the good words that he has found" {
