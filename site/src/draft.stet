@@ -24,7 +24,8 @@ pub live tiles: List<u8> = if @line is some(line) {
 
 pub live objection: Text? = match @line {
   some(line) if @tried == :keeping => yard.kept.objection(line, yard.laid)
-  some(line) if @tried == :laying or @word.size >= line.size => spelling.objection(yard.laid, line, @word)
+  some(line) if @tried == :laying or @word.size >= line.size =>
+    spelling.objection(yard.laid, line, @word)
   none if @tried != :nothing => "Mark a line on the grid first."
   else => none
 }

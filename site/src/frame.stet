@@ -162,6 +162,19 @@ fn shows(beams: [Beam], square: Square, letter: u8) -> Bool {
 
 fn supply(pile: Str, letter: u8) -> Int { pile.bytes.count(other => other == letter) }
 
+pub proof fn has_one_letter_in(frame: Frame, square: Square) {
+  claim every a in frame.beams {
+    every b in frame.beams {
+      if a.line.covers(square) and b.line.covers(square) {
+        a.letter_at(square) == b.letter_at(square)
+      }
+    }
+  }
+
+  grid.each_square_is_listed_once(square)
+  prove grid.squares[square.y * grid.columns + square.x] == square
+}
+
 proof fn counted_once(now: [Beam], before: [Beam], beam: Beam, letter: u8) {
   require now == before + [beam], every other in before { agree(beam, other) }
   claim squares_with(now, letter) == squares_with(before, letter) + drawn_for(beam, before, letter)

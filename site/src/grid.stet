@@ -96,7 +96,23 @@ pub fn line_named(name: Str) -> Line? {
 }
 
 pub fn in_order(lines: [Line]) -> List<Line> {
-  claim is_permutation(result, lines)
+  claim is_permutation(result, lines) and is_in_order(result)
 
-  lines.sorted_by(line => (line.start.x, line.start.y, Int(line.direction), line.size))
+  lines.sorted_by(line => line.rank())
+}
+
+pub spec fn is_in_order(lines: [Line]) -> Bool {
+  every i in 1..lines.size { lines[i - 1].rank() <= lines[i].rank() }
+}
+
+pub proof fn only_one_order(a: [Line], b: [Line]) {
+  require is_permutation(a, b), is_in_order(a), is_in_order(b)
+  claim a == b
+
+  permutation_sorted(a, b, (x, y) => x.rank() < y.rank())
+}
+
+// No two lines have the same rank.
+fn Line.rank(self) -> Int {
+  ((@start.x * rows + @start.y) * 4 + Int(@direction)) * (columns + 1) + @size
 }

@@ -30,6 +30,7 @@ pub type Search {
   steps_left: Int = 0,
   dice: Rng,
 }
+  claim @found.size <= most_hints and every hint in @found { hint.question == @question }
 
 pub fn Search.of(question: Question) -> Search {
   lines = [question.line] + question.rest()
@@ -41,6 +42,10 @@ pub fn Search.of(question: Question) -> Search {
 pub fn Search.is_settled(self) -> Bool { @start is none or @found.size == most_hints }
 
 pub fn Search.advice(self) -> Advice {
+  claim if result is :offers(offered) {
+    1 <= offered.size <= 6 and every hint in offered { hint.question == @question }
+  }
+
   if not @found.is_empty() { return :offers(@found.sorted_by(hint => hint.beam.word[..])) }
   if @start is not none { return :unsure }
   if spelling.fitting_words(@question.frame, @question.line).is_empty() {
@@ -58,6 +63,8 @@ pub fn Search.think(edit self, steps: Int) {
 }
 
 fn Search.step(edit self) {
+  require not @is_settled()
+
   if @steps_left == 0 {
     @untried = [@start else return]
     @steps_left = @patience
@@ -99,6 +106,8 @@ fn Search.branch(edit self, filling: Filling, blank: Size) {
 }
 
 fn Search.offer(edit self, filling: Filling) {
+  require @found.size < most_hints
+
   beams = @crossword.beams(filling)
   @found.push(
     Hint.checked(@question, beams[marked], beams[1..]) else panic("the search broke a rule")

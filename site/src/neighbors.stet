@@ -22,9 +22,9 @@ const grip = 8.5
 
 table arms(stage: Stage) -> Literal {
   :building or :trying or :tried(_) => "M -13 -84 L -22 -52 M 13 -84 L 30 -62"
-  :hauling or :in_doubt => "M -8 -84 L 30 -72 M 10 -86 L 44 -86"
-  :standing(_)          => "M -13 -86 L -36 -124 M 13 -86 L 36 -124"
-  :folding(_)           => "M -13 -86 L -36 -98 L -19 -113 M 13 -86 L 36 -98 L 19 -113"
+  :hauling or :in_doubt             => "M -8 -84 L 30 -72 M 10 -86 L 44 -86"
+  :standing(_)                      => "M -13 -86 L -36 -124 M 13 -86 L 36 -124"
+  :folding(_)                       => "M -13 -86 L -36 -98 L -19 -113 M 13 -86 L 36 -98 L 19 -113"
 }
 
 pub view Neighbors(stage: Stage) {

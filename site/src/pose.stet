@@ -64,9 +64,13 @@ pub fn Linkage.of(lines: [Line], stones: [Square]) -> Linkage {
 // The searches take beams in turn, so a close verdict could hang on their order. This one doesn't
 // depend on how they were laid.
 pub fn Linkage.in_order(lines: [Line], stones: [Square]) -> Linkage {
-  claim result.is_of(lines, stones)
+  claim result.is_of(lines, stones) and result.is_in_order(stones)
 
   Linkage.of(grid.in_order(lines), stones)
+}
+
+pub spec fn Linkage.is_in_order(self, stones: [Square]) -> Bool {
+  grid.is_in_order(@lines) and @joints == pegs.find(@lines, stones)
 }
 
 pub fn Linkage.place_of(self, line: Line) -> Int {

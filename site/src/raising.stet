@@ -74,6 +74,8 @@ fn let_go(judgment: Judgment) {
 pub action try_sketch() {
   skip if running
 
+  claim never uses Storage
+
   (plan, frame, open_lines) = (yard.plan, yard.laid, yard.open_lines)
   if not @is_building or open_lines.is_empty() { return }
   begin(:trying, Subject { plan, beams: frame.beams, open_lines })

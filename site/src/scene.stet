@@ -97,7 +97,9 @@ view OpenLines() {
       <SketchedLine
         line={line}
         joints={if is_on_trial { raising.linkage.joints } else { [] }}
-        placement={if is_on_trial { raising.shown[raising.linkage.place_of(line)] } else { Placement {} }}
+        placement={
+          if is_on_trial { raising.shown[raising.linkage.place_of(line)] } else { Placement {} }
+        }
         is_loose={raising.loose_lines.has(line)}
       />
     }

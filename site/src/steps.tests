@@ -45,7 +45,8 @@ pub fn kept(tab: BrowserTab) -> Text { tab.texts(css(".entry")).join(", ") }
 pub fn chalked(tab: BrowserTab) -> Text {
   List
     .filled_by(tab.count(css(".sketched")), index => {
-      tab.attribute(css(".sketch > :nth-child({index + 1})"), "data-line") else panic("it has no name")
+      tab.attribute(css(".sketch > :nth-child({index + 1})"), "data-line")
+        else panic("it has no name")
     })
     .join(", ")
 }
