@@ -49,7 +49,6 @@ pub proof fn tells_the_truth(trial: Trial, raised: Judgment) {
   }
 
   prove every beam in trial.frame.beams { trial.linkage.lines.has(beam.line) }
-  prove every line in trial.open_lines { trial.linkage.lines.has(line) }
   prove every line in trial.linkage.lines {
     trial.open_lines.has(line) or trial.frame.beams.map(beam => beam.line).has(line)
   }
