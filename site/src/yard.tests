@@ -1,6 +1,6 @@
 import json
 import random
-import test_tabs { css, open_tab, wait }
+import test_tabs { BrowserTab, css, open_tab, wait }
 import ./helpers
 import ./steps { drawn }
 
@@ -105,42 +105,68 @@ test "the game can still be played when nothing can be saved" {
   expect drawn(tab) == "SOILLOFT" and steps.raise(tab) == "It holds!"
 }
 
-type Move = take_down | undo | redo | go_to_next | other_takes_down | other_goes_to_next
+type Move =
+  | take_down
+  | rub_out
+  | undo
+  | redo
+  | go_to_next
+  | other_takes_down
+  | other_rubs_out
+  | other_goes_to_next
 
-// What one building's frame has looked like, as one tab can go back and forth through it.
-data Versions { earlier: List<Text> = [], now: Text, later: List<Text> = [] }
+// The words in the picture, and the lines in the sketch's list.
+data Look { words: Text, lines: List<Text> }
 
-test "every change can be undone and redone, until another tab changes that same frame" {
+// What one building has looked like, as one tab can go back and forth through it.
+data Versions { earlier: List<Look> = [], now: Look, later: List<Look> = [] }
+
+fn look(tab: BrowserTab) -> Look { Look { words: drawn(tab), lines: tab.texts(css(".entry")) } }
+
+// Takes down the first beam or rubs out the first line, if there is one, and says what's left.
+fn remove_first(tab: BrowserTab, move: Move, now: Look) -> Look? {
+  if move is :rub_out | :other_rubs_out {
+    tab.click("Rub out {try now.lines.first()}")
+    return Look { ..now, lines: now.lines[1..] }
+  }
+
+  if now.words.is_empty() { return none }
+  word = tab.texts(css(".offcut"))[0]
+  tab.click(css(":first-child > .offcut"))
+  Look { ..now, words: now.words[word.size..] }
+}
+
+test "every change can be undone and redone, until another tab changes that same building" {
   set_time_limit(120s)
   var dice = random.new(u64(each(0..12)))
   buildings = [Plan.woodshed, :stable]
   var start = Progress(), model = List<Versions>(), at = 0
   for building in buildings {
     beams = helpers.beams(helpers.solution(building))
+    lines = [beams[0].line] + helpers.lines("A8 C8, A7 C7")
     start.keep(building, beams)
-    model.push(Versions { now: beams.map(beam => beam.word).join("") })
+    start.keep_sketch(building, Sketch.of(lines))
+    now = Look {
+      words: beams.map(beam => beam.word).join(""),
+      lines: lines.map(line => line.name()),
+    }
+
+    model.push(Versions { now })
   }
 
   tab = open_tab("/")
   tab.store(:local, "barn-of-words", json.encode(start))
   other = open_tab("/")
-  for _ in 0..25 {
+  for _ in 0..30 {
     move = Move.all[dice.below(Move.all.size)]
     edit versions = model[at]
     match move {
-      :take_down | :other_takes_down if versions.now.is_empty() => {}
-      :take_down => {
-        word = tab.texts(css(".offcut"))[0]
-        tab.click(css(":first-child > .offcut"))
-        versions = Versions {
-          earlier: versions.earlier + [versions.now],
-          now: versions.now[word.size..],
-        }
+      :take_down | :rub_out => if remove_first(tab, move, versions.now) is some(now) {
+        versions = Versions { earlier: versions.earlier + [versions.now], now }
       }
-      :other_takes_down => {
-        word = other.texts(css(".offcut"))[0]
-        other.click(css(":first-child > .offcut"))
-        versions = Versions { now: versions.now[word.size..] }
+      :other_takes_down | :other_rubs_out => if remove_first(other, move, versions.now)
+          is some(now) {
+        versions = Versions { now }
       }
       :undo => if versions.earlier.pop() is some(before) {
         tab.click("Undo")
@@ -156,7 +182,7 @@ test "every change can be undone and redone, until another tab changes that same
 
     if move is :go_to_next | :other_goes_to_next { at = 1 - at }
     wait(100ms)
-    expect drawn(tab) == model[at].now and drawn(other) == model[at].now
+    expect look(tab) == model[at].now and look(other) == model[at].now
     expect tab.is_disabled("Undo") == model[at].earlier.is_empty()
     expect tab.is_disabled("Redo") == model[at].later.is_empty()
   }
