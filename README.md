@@ -16,6 +16,8 @@ It's written in Stet, whose pages are experimental. It has been tried only in Ch
   Bank Barn that gets this third verdict, though it can't move.
 - **A fold is checked to a billionth of a square,** in floating point, and not exactly. So a frame
   that's all but stuck could be shown a motion that only rounding allows.
+- **A neighbor may be unsure** of a sketch that's very crowded, or takes nearly the whole pile. He
+  thinks in a worker, so he's also unsure if the browser can't load one.
 
 ## How to play
 
@@ -24,7 +26,9 @@ It's written in Stet, whose pages are experimental. It has been tried only in Ch
 3. When there's a beam on every star, raise the frame. If anything can move, it folds, and you can
    wind the fold back and forth to see where a brace should go.
 
-To plan a shape before spelling it, keep its lines in a chalk sketch, and try the sketch.
+To plan a shape before spelling it, press "Keep this line" for each of its lines, and then "Try the
+sketch". Pick a line from the sketch's list to spell it. Point at an entry, focus it or rest a finger
+on it, to pick out its line or beam in the picture.
 
 A frame that stands on few enough letters wins a blue ribbon. Frames, sketches, ribbons and the chosen
 building are kept in the browser, and shared by its tabs. Each building has one Undo for its beams
@@ -74,8 +78,20 @@ one, put its stem in a file in site/src/words/. Removing a word drops it from sa
 - A beam is accepted just when it's a listed word, has the same letter as each beam that it crosses,
   doesn't lie wholly along one that's there, and the pile has a letter for each empty square that it
   fills. Every frame keeps those rules, however it was made (frame.stet).
-- There's a peg wherever two beams share a letter in a square, or a beam lies on a stone, and there
-  are no others (pegs.stet).
+- There's a peg wherever two beams share a square, or a beam lies on a stone, and there are no others
+  (pegs.stet). In a frame that's judged, each joins the same letter in both beams (judgment.stet).
+
+**Sketches and trials**
+
+- A line is kept just when it's 3 to 7 squares long, lies wholly along no kept line and no beam, and
+  leaves at most 12. It replaces just the lines that it covers. A kept line is open just when it lies
+  wholly along no beam (sketch.stet).
+- Putting a sketch in a save leaves the beams and the best counts as they were (progress.stet). The
+  compiler checks that trying one saves nothing. That the sketch's buttons change only the sketch is
+  only tested.
+- A frame that's raised with just the lines that were tried gets the very same verdict as the trial,
+  and uses the letters that the trial counted, whatever its words and their order (trial.stet). So all
+  that's said below about a verdict goes for a trial's too. Counting its stars is only tested.
 
 **A frame only stands with a proof** (verdict.stet). It's worked out exactly, in whole numbers.
 
@@ -95,7 +111,8 @@ numbers, and that a frame then can't really move, is the usual theory, and isn't
 - A frame is judged just when it has a beam on every roof point, and it's judged with exactly its own
   beams and pegs, on its building's stones (judgment.stet).
 - The page's stage only has a verdict while the frame and the building are the ones that were
-  judged, and a fold that it has is of that frame's own pegs (stages.stet).
+  judged, and a fold that it has is of that frame's own pegs. It only has a trial while the open lines
+  are the same too (stages.stet).
 - Recording a result changes nothing unless that frame stood. If it did, only its own building's best
   count of letters changes, and the award follows from that (progress.stet). A save that's edited by
   hand is believed about its awards, though not about its beams.
@@ -112,6 +129,9 @@ stretches none, and keeps every peg together to a billionth of a square. The che
 transforms that are drawn (transform.stet), and the compiler keeps it from using the search's
 geometry. Those transforms are only tested.
 
+While lines are open, a word is only offered once it, and then a word on each line that it leaves
+open, have all been laid on a copy of the frame by the proved rules (hints.stet).
+
 ## What's only tested
 
 - **That a frame gets a verdict at all.** Stuck parts and motions are found by searches, and a miss
@@ -122,10 +142,14 @@ geometry. Those transforms are only tested.
   gives a hair within that billionth of a square, and a taut line can magnify it. So parts that are
   proved stuck, or don't give when they're leaned on alone, are first held still. That misses a part
   which gives alone, but only in a way that the rest of the frame blocks.
+- **That a neighbor finds the good words, and is right when he says that there are none.** He only says
+  so after a search that has tried everything. The tests compare his advice with trying every word, on
+  240 small sketches, and follow his hints in random orders to the end of every building.
 - That a fold stays above ground, and that every building can be raised within par.
-- The word list's endings and lengths, the hints, saving, Undo and everything that's drawn. The tests
-  read every building's pegs back from the picture. They also leave out each beam that the roof
-  points can spare, and read back that the fold keeps its pegs together and its beams whole.
+- The word list's endings and lengths, the hints with no line open, saving, Undo and everything
+  that's drawn. The tests read every building's pegs back from the picture. They also leave out each
+  beam that the roof points can spare, and read back that the fold keeps its pegs together and its
+  beams whole.
 
 ## The code
 
@@ -134,13 +158,14 @@ Everything is in site/src.
 | | |
 |-|-|
 | Words and beams | words, grid, frame, pegs, plans, chalk, spelling, progress |
-| The verdict | judgment, verdict |
+| The sketch and its hints | sketch, hints, lookahead, crossword |
+| The verdict | judgment, trial, verdict |
 | Proving that it stands | bracing, welding, locking, stalling, hinges, equations, quadratics |
 | Finding how it falls | pose, doubts, sway, fold, settle, least_squares |
 | Checking the fall | motion, transform |
 | The page's state | yard, draft, raising, stages |
-| The picture | scene, board, timber, neighbors, finished, scenery, drawing |
-| The controls | app, plan_tabs, bench, outcome, help |
+| The picture | scene, board, timber, sketched, pointing, neighbors, finished, scenery, drawing |
+| The controls | app, plan_tabs, bench, suggestions, outcome, help |
 
 The page uses Stet's look, icons, tabs, dialog, tooltips, shortcuts and extra/undo. It leaves out the
 combobox, since hints should come only when asked for, and work on a phone without its keyboard. It
