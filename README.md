@@ -10,6 +10,12 @@ It's written in Stet, whose pages are experimental. It has been tried only in Ch
     stet test           # some tests need Chromium
     stet prove
 
+## Open question
+
+**What should "Trade back" do while the new tile is in a beam?** The ticket doesn't say. Keeping the
+beam would use a letter that the pile doesn't have, and taking it down would lose work unasked. So
+it's refused, and the page names the beams that have that letter.
+
 ## Limits
 
 - **A rare frame is "Too close to call",** since a frame only stands with a proof. raising.tests has a
@@ -30,9 +36,12 @@ To plan a shape before spelling it, press "Keep this line" for each of its lines
 sketch". Pick a line from the sketch's list to spell it. Point at an entry, focus it or rest a finger
 on it, to pick out its line or beam in the picture.
 
-A frame that stands on few enough letters wins a blue ribbon. Frames, sketches, ribbons and the chosen
-building are kept in the browser, and shared by its tabs. Each building has one Undo for its beams
-and its sketch, which lasts until the page is reloaded, or another tab changes either of them.
+If you're a letter short, press "Trade a tile", and choose a tile to give and a letter to get.
+
+A frame that stands on few enough letters wins a blue ribbon. Frames, sketches, trades, ribbons and
+the chosen building are kept in the browser, and shared by its tabs. Each building has one Undo for
+its beams, its sketch and its trade, which lasts until the page is reloaded, or another tab changes
+any of them.
 
 ## The rules
 
@@ -60,6 +69,17 @@ and its sketch, which lasts until the page is reloaded, or another tab changes e
   which every line that's still open can be spelled. After two seconds he offers what he has found, or
   says that he isn't sure. With no line open, he offers up to six of the words that fit.
 
+**The trade**
+
+- Each building has one trade: a tile that's left in its pile, for any other letter from A to Z. A
+  tile that's in a beam can't be given.
+- The pile stays in alphabetical order. The new tile is marked, and is otherwise like any other. Of
+  several tiles with its letter, it's the last to be used up.
+- "Trade back" restores the neighbors' pile, and allows another trade. It's refused while every tile
+  with the new letter is in a beam.
+- Trading and trading back are each one step of Undo. They leave the marked line, the word that's being
+  spelled and any verdict. "Take all down" and rubbing out the sketch leave the trade.
+
 These must always hold:
 
 1. Chalk holds nothing up and wins nothing. No sketch or trial changes the pile, a raised frame's
@@ -67,6 +87,9 @@ These must always hold:
 2. A trial tells the truth. Spell just those lines, in any order, and the frame gets the same verdict,
    on the letters stated.
 3. A hint never leads to a dead end, and a neighbor never calls something impossible on a guess.
+4. A building has one trade at most, and its pile always has as many tiles as the neighbors brought.
+5. A trade changes no beam, no other building, no sketch, and no award that's already won.
+6. For a player who never trades, every answer is as it was before there were trades.
 
 The list has about 16,000 words and was written for this page, so it lacks some real ones. To add
 one, put its stem in a file in site/src/words/. Removing a word drops it from saved frames too.
