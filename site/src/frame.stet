@@ -147,6 +147,13 @@ pub fn Frame.left(self, letter: u8) -> Int {
   supply(@pile, letter) - squares_with(@beams, letter)
 }
 
+// Whether another pile would have a tile for each of the frame's squares.
+pub fn Frame.can_be_spelled_from(self, pile: Str) -> Bool {
+  claim result == every letter: u8 { squares_with(@beams, letter) <= supply(pile, letter) }
+
+  @pile.bytes.all(letter => squares_with(@beams, letter) <= supply(pile, letter))
+}
+
 fn clashes(beams: [Beam], beam: Beam, square: Square) -> Bool {
   letter = beam.letter_at(square) else return false
   beams.any(other => other.letter_at(square) is some(theirs) and theirs != letter)
