@@ -3,17 +3,22 @@ import json { Json }
 import ./frame { Beam, Frame }
 import ./grid
 import ./judgment { Judgment }
+import ./piles { Capital, Pile }
 import ./plans { Plan }
 import ./sketch { Sketch }
 
 // The maps are keyed by a plan's name. `best` has the fewest letters of any frame that has stood.
+// A trade is written as the letter given and the letter got, as in "UB".
 pub type Progress {
   beams: Map<Text, List<Text>> = Map(),
   pub readonly best: Map<Text, Int> = Map(),
   sketches: Map<Text, List<Text>> = Map(),
+  trades: Map<Text, Text> = Map(),
 }
   claim every method except [record] { identical(@best, old @best) }
-  claim every method except [keep] { identical(@beams, old @beams) }
+  claim every method except [keep, keep_pile] { identical(@beams, old @beams) }
+  claim every method except [keep_sketch] { identical(@sketches, old @sketches) }
+  claim every method except [keep_pile] { identical(@trades, old @trades) }
 
 pub Progress is Json
 
@@ -27,14 +32,55 @@ pub fn Progress.new() -> Progress {
 
 // Saved beams are laid afresh, so even a save that was edited by hand can't break the rules.
 pub fn Progress.frame_for(self, plan: Plan) -> Frame {
-  claim result.pile == plans.pile_for(plan)
+  claim result.pile == @pile_for(plan).letters
+  claim result.pile.size == plans.pile_for(plan).size
+  claim if not @trades.has(plan.name) { result.pile == plans.pile_for(plan) }
 
-  saved = @beams.get(plan.name) else return Frame.of(plans.pile_for(plan), plan.head_start())
-  Frame.of(plans.pile_for(plan), saved.filter_map(text => Beam.from_text(text)))
+  letters = @pile_for(plan).letters
+  saved = @beams.get(plan.name) else return Frame.of(letters, plan.head_start())
+  Frame.of(letters, saved.filter_map(text => Beam.from_text(text)))
 }
 
 pub fn Progress.keep(edit self, plan: Plan, beams: [Beam]) {
   @beams[plan.name] = beams.map(beam => beam.text())
+}
+
+// A saved trade is made afresh too, and is left out if the rules refuse it.
+pub fn Progress.pile_for(self, plan: Plan) -> Pile {
+  claim result.brought == plans.pile_for(plan)
+
+  var pile = Pile(plans.pile_for(plan))
+  saved = @trades.get(plan.name) else return pile
+  [given, got] = saved.bytes.filter_map(letter => Capital.of(letter)) else return pile
+  _ = pile.make_trade(given, got, Frame(pile.letters)) catch _ { return pile }
+  pile
+}
+
+// Does nothing if a beam needs a tile that would go, as when another tab has only just laid it.
+pub fn Progress.keep_pile(edit self, plan: Plan, pile: Pile) {
+  require pile.brought == plans.pile_for(plan)
+  claim if old @frame_for(plan).can_be_spelled_from(pile.letters) {
+    @pile_for(plan).trade == pile.trade
+  } else {
+    identical(self, old self)
+  }
+
+  claim every other: Text {
+    other == plan.name
+      or (@beams.get(other) == (old @beams).get(other)
+        and @trades.get(other) == (old @trades).get(other))
+  }
+
+  frame = @frame_for(plan)
+  if not frame.can_be_spelled_from(pile.letters) { return }
+
+  // A saved beam that's left out for want of a letter mustn't turn up along with the new tile.
+  @keep(plan, frame.beams)
+  if pile.trade is some(trade) {
+    @trades[plan.name] = "{Char(trade.given)}{Char(trade.got)}"
+  } else {
+    _ = @trades.swap_remove(plan.name)
+  }
 }
 
 pub fn Progress.sketch_for(self, plan: Plan) -> Sketch {
