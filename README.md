@@ -14,7 +14,7 @@ It's written in Stet, whose pages are experimental. It has been tried only in Ch
 
 **What should "Trade back" do while the new tile is in a beam?** The ticket doesn't say. Keeping the
 beam would use a letter that the pile doesn't have, and taking it down would lose work unasked. So
-it's refused, and the page names the beams that have that letter.
+it's refused, and the player is asked to take down a beam that has that letter.
 
 ## Limits
 

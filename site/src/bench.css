@@ -4,6 +4,11 @@ h3 small { font: 0.85rem var(--font-sans); color: var(--muted-foreground); lette
 h3 .par { margin-left: auto; color: var(--chalk) }
 h3 button { align-self: center; margin: -0.3rem -0.5rem -0.3rem auto; font-family: var(--font-sans); letter-spacing: 0 }
 
+/* The trade shares the pile's heading, since a phone has no room for another row. */
+.pile-heading { gap: 0.5rem; white-space: nowrap }
+.pile-heading .deal { flex: 1; align-self: center; line-height: 0.95; white-space: normal; text-align: right; color: var(--leaf) }
+.pile-heading button { margin-right: 0; padding-inline: 0.45rem }
+
 form { display: flex; flex-direction: row; align-items: stretch; gap: 0.4rem }
 form button { flex: none; height: auto; align-self: stretch }
 input { flex: 1; min-width: 0; height: 2.6rem; font: 700 1.15rem var(--font-letters); letter-spacing: 0.15em; text-transform: uppercase; background: white }
@@ -32,6 +37,8 @@ input { flex: 1; min-width: 0; height: 2.6rem; font: 700 1.15rem var(--font-lett
 .tile:nth-child(3n) { rotate: 3deg }
 .tile:nth-child(4n + 1) { rotate: -3deg }
 .tile:hover, .offcut:hover { background: #f5d9a8 }
+.traded { position: relative; outline: 2px solid var(--leaf) }
+.traded :global(svg) { position: absolute; top: -6px; left: -6px; width: 15px; height: 15px; padding: 2px; color: white; background: var(--leaf); border-radius: 50%; stroke-width: 3 }
 .tile.picked { translate: 0 -3px; color: white; background: var(--chalk); box-shadow: 0 3px 0 #123a6b }
 .tile:disabled { rotate: none; opacity: 1; color: #3d2a1a30; background: #3d2a1a0d; box-shadow: none }
 

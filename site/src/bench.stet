@@ -6,6 +6,7 @@ import ./pointing { Entry }
 import ./sketch { most_lines }
 import ./spelling
 import ./suggestions { Suggestions }
+import ./trading { TradeDialog }
 import ./yard
 
 var wants_suggestions = false
@@ -94,21 +95,49 @@ view Guidance() {
 }
 
 view Pile() {
+  var is_trading = false
+
   live letters = yard.laid.pile
 
+  // Another tab may make the trade first, or go to another building.
+  task close_when_outdated {
+    restart on yard.pile
+
+    @is_trading = false
+  }
+
+  fn trade_or_trade_back() {
+    if yard.pile.trade is none { @is_trading = true } else { draft.trade_back() }
+  }
+
   <section aria-label="The pile">
-    <h3>
+    <h3 class="pile-heading">
       "The pile"
       <small class="left">
         "{@letters.size - yard.laid.letters_used()} of {@letters.size} left"
       </small>
+      if yard.pile.trade is some(trade) {
+        <small class="deal">"Traded {Char(trade.given)} for {Char(trade.got)}"</small>
+      }
+      // It's one button for both, so that it keeps the focus.
+      <button class="small" on.click={trade_or_trade_back()}>
+        if yard.pile.trade is none {
+          <Icon name={icons.arrow_left_right}/>"Trade a tile"
+        } else {
+          "Trade back"
+        }
+      </button>
     </h3>
+    if @is_trading { <TradeDialog on.close={@is_trading = false}/> }
     <div class="pile">
       for index, letter in @letters.bytes key index {
         alike_before = @letters.bytes[..index].count(other => other == letter)
         is_used = alike_before >= yard.laid.left(letter)
+        is_new = yard.pile.is_new(index)
         <button
           class="plain tile"
+          class.traded={is_new}
+          aria-label={if is_new { "{Char(letter)}, from the trade" } else { none }}
           class.picked={not is_used and alike_before < draft.tiles.count(other => other == letter)}
           disabled={is_used}
           tabindex="-1"
@@ -116,6 +145,7 @@ view Pile() {
           on.click={draft.add_tile(letter)}
         >
           "{Char(letter)}"
+          if is_new { <Icon name={icons.arrow_left_right}/> }
         </button>
       }
     </div>

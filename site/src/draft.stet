@@ -8,7 +8,7 @@ import ./yard
 pub var mark = Chalk.clear
 pub var typed = ""
 
-type Tried = nothing | laying | keeping
+type Tried = nothing | laying | keeping | trading_back
 
 // A word that's only begun gets no complaint, until someone tries to lay it.
 var tried = Tried.nothing
@@ -23,10 +23,12 @@ pub live tiles: List<u8> = if @line is some(line) {
 }
 
 pub live objection: Text? = match @line {
+  _ if @tried == :trading_back and yard.pile.objection_to_trading_back(yard.laid) is some(reason) =>
+    reason
   some(line) if @tried == :keeping => yard.kept.objection(line, yard.laid)
   some(line) if @tried == :laying or @word.size >= line.size =>
     spelling.objection(yard.laid, line, @word)
-  none if @tried != :nothing => "Mark a line on the grid first."
+  none if @tried is :laying | :keeping => "Mark a line on the grid first."
   else => none
 }
 
@@ -85,4 +87,14 @@ pub fn keep() -> Bool {
   }
 
   false
+}
+
+// The line and the word stay. A refusal is shown where the word's would be, just above the pile.
+pub fn trade_back() {
+  if yard.pile.objection_to_trading_back(yard.laid) is none {
+    yard.trade_back()
+    @tried = :nothing
+  } else {
+    @tried = :trading_back
+  }
 }

@@ -4,7 +4,8 @@ import ./frame { Frame }
 pub type Capital = u8 where 'A' <= it <= 'Z'
 pub data Trade { given: Capital, got: Capital } where given != got
 
-pub type Refusal = already_traded | same_letter | none_left(letter: Capital)
+pub type Refusal = already_traded | same_letter | none_left
+pub data InUse { letter: Capital }
 
 pub type Pile { pub readonly brought: Text, pub readonly letters: Text, pub readonly trade: Trade? }
   claim @letters.size == @brought.size
@@ -38,7 +39,7 @@ pub fn Pile.make_trade(edit self, given: Capital, got: Capital, frame: Frame) fa
 
   if @trade is not none { fail Refusal.already_traded }
   if given == got { fail Refusal.same_letter }
-  if frame.left(given) == 0 { fail Refusal.none_left(given) }
+  if frame.left(given) == 0 { fail Refusal.none_left }
 
   var letters: List<u8> = @letters.bytes
   letters[letters.find(given) else panic("a tile that's left is in the pile")] = got
@@ -46,13 +47,13 @@ pub fn Pile.make_trade(edit self, given: Capital, got: Capital, frame: Frame) fa
   @trade = Trade { given, got }
 }
 
-pub fn Pile.trade_back(edit self, frame: Frame) fails Refusal {
+pub fn Pile.trade_back(edit self, frame: Frame) fails InUse {
   require frame.pile == @letters
   claim fails == (old @trade is some(trade) and frame.left(trade.got) == 0)
   claim self == if fails { old self } else { Pile(old @brought) }
   claim frame.can_be_spelled_from(@letters)
 
-  if @trade is some(trade) and frame.left(trade.got) == 0 { fail Refusal.none_left(trade.got) }
+  if @trade is some(trade) and frame.left(trade.got) == 0 { fail InUse { letter: trade.got } }
   self = Pile(@brought)
 }
 
@@ -71,7 +72,7 @@ pub fn Pile.objection(self, given: Capital, got: Capital, frame: Frame) -> Text?
     return match refusal {
       :already_traded => "This building has had its trade."
       :same_letter => "That's {Char(given)} for {Char(got)}. Ask for a different letter."
-      :none_left(letter) => "There's no {Char(letter)} in the pile."
+      :none_left => "There's no {Char(given)} in the pile."
     }
   }
 
@@ -83,9 +84,8 @@ pub fn Pile.objection_to_trading_back(self, frame: Frame) -> Text? {
   require frame.pile == @letters
 
   var changed = copy self
-  changed.trade_back(frame) catch :none_left(letter) {
-    words = frame.beams.map(beam => beam.word).filter(word => word.bytes.has(letter))
-    return "There's no {Char(letter)} left to give back. Take down a beam that has one: {words.join(", ")}."
+  changed.trade_back(frame) catch in_use {
+    return "There's no {Char(in_use.letter)} left to give back. Take down a beam that has one."
   }
 
   none

@@ -45,7 +45,7 @@ test "a trade can be undone for as long as a tile with the new letter is left" {
   var pile = traded(hen_coop, 'E', 'T')
   var frame = Frame.of(pile.letters, helpers.beams("SOIL A8 D8, TOP A7 C7, CUT A6 C6"))
   expect pile.objection_to_trading_back(frame)
-    == "There's no T left to give back. Take down a beam that has one: TOP, CUT."
+    == "There's no T left to give back. Take down a beam that has one."
 
   frame.take_down(helpers.beam("CUT A6 C6"))
   expect pile.objection_to_trading_back(frame) is none

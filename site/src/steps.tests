@@ -38,6 +38,10 @@ pub fn keep(tab: BrowserTab, lines: Str) {
   }
 }
 
+pub fn trade(tab: BrowserTab, given: Str, got: Str) {
+  for control in ["Trade a tile", "Give {given}", "Get {got}", "Trade"] { tab.click(control) }
+}
+
 // The lines in the sketch's list.
 pub fn kept(tab: BrowserTab) -> Text { tab.texts(css(".entry")).join(", ") }
 

@@ -1,10 +1,11 @@
-// The building that's being worked on, and its frame and sketch.
+// The building that's being worked on, and its frame, sketch and pile.
 import storage
 import extra/undo { History }
 import ./draft
 import ./frame { Beam, Frame }
 import ./grid { Line }
 import ./judgment { Judgment }
+import ./piles { Capital, Pile }
 import ./plans { Plan }
 import ./progress { Progress }
 import ./raising
@@ -14,7 +15,7 @@ live saved = storage.slot("barn-of-words", Progress(), on.outside_change: catch_
 live chosen = storage.slot<Text>("barn-of-words-plan", "", on.outside_change: start_afresh())
 
 // All that Undo brings back.
-data Work { beams: List<Beam>, sketch: Sketch }
+data Work { beams: List<Beam>, sketch: Sketch, pile: Pile }
 
 // The changes that this tab has made to one building, and what they left it with.
 data Trail { history: History<Work>, work: Work }
@@ -32,8 +33,9 @@ pub live so_far = @saved.value
 pub live plan = Plan.from_name(@chosen.value) else Plan.woodshed
 pub live laid = @so_far.frame_for(@plan)
 pub live kept = @so_far.sketch_for(@plan)
+pub live pile = @so_far.pile_for(@plan)
 pub live open_lines = @kept.open_lines(@laid)
-live work = Work { beams: @laid.beams, sketch: @kept }
+live work = Work { beams: @laid.beams, sketch: @kept, pile: @pile }
 pub live can_undo = @history.can_undo()
 pub live can_redo = @history.can_redo()
 
@@ -71,6 +73,18 @@ pub fn rub_out(line: Line) {
 
 pub fn rub_all_out() { change_sketch(Sketch()) }
 
+pub fn trade(given: Capital, got: Capital) {
+  var changed = copy @pile
+  changed.make_trade(given, got, @laid)
+  change_pile(changed)
+}
+
+pub fn trade_back() {
+  var changed = copy @pile
+  changed.trade_back(@laid)
+  change_pile(changed)
+}
+
 pub fn undo() {
   var steps = copy @history, changed = copy @work
   if steps.undo(edit changed) { save(changed, steps) }
@@ -85,6 +99,7 @@ pub fn record(judgment: Judgment) { @saved.change(it => it.record(judgment)) }
 
 fn change_beams(beams: [Beam]) { change_to(Work { ..@work, beams }) }
 fn change_sketch(sketch: Sketch) { change_to(Work { ..@work, sketch }) }
+fn change_pile(changed: Pile) { change_to(Work { ..@work, pile: changed }) }
 
 fn change_to(changed: Work) {
   var steps = copy @history
@@ -92,13 +107,14 @@ fn change_to(changed: Work) {
   save(changed, steps)
 }
 
-// Only the part that changed is written, as another tab may have just saved the other.
+// Only the part that changed is written, as another tab may have just saved another.
 fn save(changed: Work, take steps: History<Work>) {
   (current, before) = (@plan, @work)
   @trails[current] = Trail { history: steps, work: changed }
   @saved.change(it => {
     if changed.beams != before.beams { it.keep(current, changed.beams) }
     if changed.sketch != before.sketch { it.keep_sketch(current, changed.sketch) }
+    if changed.pile != before.pile { it.keep_pile(current, changed.pile) }
   })
 }
 

@@ -1,0 +1,161 @@
+import test_tabs { BrowserTab, css, open_tab, wait }
+import ./steps { drawn, guidance, keep, kept, lay, mark, pile, trade }
+
+with test_tabs
+
+const as_brought = "ACDEEFILNOOPRSTU"
+
+fn hen_coop() -> BrowserTab {
+  tab = open_tab("/")
+  tab.click("Hen Coop")
+  tab
+}
+
+fn said(tab: BrowserTab) -> Text { tab.texts(css("dialog [role=status]"))[0] }
+
+fn hints(tab: BrowserTab) -> List<Text> {
+  wait(300ms)
+  tab.texts(css(".suggestion, .hints em"))
+}
+
+test "a B for the U spells BARN, which wins the ribbon" {
+  tab = hen_coop()
+  lay(tab, "BARN C1 F4")
+  expect guidance(tab) == "There's no B in the pile." and tab.count(css(".traded")) == 0
+  trade(tab, "U", "B")
+  expect pile(tab) == "ABCDEEFILNOOPRST" and tab.texts(css(".traded:has(svg)")) == ["B"]
+  expect tab.texts(css(".left, .deal")) == ["16 of 16 left", "Traded U for B"]
+  expect tab.is_visible("Trade back") and not tab.is_visible("Trade a tile")
+
+  // The word that was a letter short is still there.
+  expect tab.value("Word") == "barn" and guidance(tab).starts_with("4 letters")
+  lay(tab, "CURL C1 F4")
+  expect guidance(tab) == "There's no U in the pile."
+  lay(tab, "BARN C1 F4, NEST F4 I1")
+  expect steps.raise(tab) == "It holds!"
+  expect tab.texts(css(".score")) == ["7 letters. That wins the blue ribbon!"]
+
+  tab.click("Keep tinkering")
+  tab.click("Take all down")
+  tab.click("Trade back")
+  expect pile(tab) == as_brought and tab.is_visible("Hen Coop, blue ribbon")
+}
+
+test "one of two Es can be traded for a second T" {
+  tab = hen_coop()
+  trade(tab, "E", "T")
+  expect pile(tab) == "ACDEFILNOOPRSTTU" and tab.texts(css(".traded")) == ["T"]
+  lay(tab, "TREE C1 F4")
+  expect guidance(tab) == "The pile has only 1 E."
+  lay(tab, "TENT C1 F4")
+  expect drawn(tab) == "TENT" and tab.texts(css(".left")) == ["12 of 16 left"]
+}
+
+test "asking for the same letter is refused, and backing out changes nothing" {
+  tab = hen_coop()
+  trade(tab, "U", "U")
+  expect said(tab) == "That's U for U. Ask for a different letter."
+  tab.click("Never mind")
+
+  tab.click("Trade a tile")
+  tab.click("Trade")
+  expect said(tab) == "Choose a tile to give first."
+  tab.click("Give C")
+  tab.click("Trade")
+  expect said(tab) == "Choose a letter to get first."
+  if each(true, false) { tab.click("Never mind") } else { tab.press("escape") }
+  expect tab.count(css("dialog")) == 0 and pile(tab) == as_brought and tab.is_disabled("Undo")
+}
+
+test "trades are steps of Undo, are saved and shared, and belong to one building" {
+  tab = hen_coop()
+  trade(tab, "U", "B")
+  lay(tab, "BARN C1 F4")
+  tab.click("Take all down")
+  expect tab.is_visible("Traded U for B")
+  tab.click("Trade back")
+  trade(tab, "C", "W")
+  expect pile(tab) == "ADEEFILNOOPRSTUW"
+  tab.click("Undo")
+  expect pile(tab) == as_brought
+  tab.click("Undo")
+  expect pile(tab) == "ABCDEEFILNOOPRST"
+
+  tab.reload()
+  expect pile(tab) == "ABCDEEFILNOOPRST"
+  other = open_tab("/")
+  expect pile(other) == "ABCDEEFILNOOPRST" and other.is_visible("Traded U for B")
+  tab.click("Goat Shed")
+  expect pile(tab) == "AABCDEEEGHILMNOPRSSTUV" and tab.is_visible("Trade a tile")
+}
+
+test "hints go by the pile as it now is, and a trade and a sketch leave each other" {
+  tab = open_tab("/")
+  keep(tab, "D1 H5, D3 H3")
+  tab.click("Spell D1 H5")
+  tab.click("Ask a neighbor for a word")
+  expect hints(tab) == ["DOTES"]
+  trade(tab, "H", "M")
+  expect hints(tab) == ["DEMOS", "DIMES", "DOMES", "DOTES"] and kept(tab) == "D1 H5, D3 H3"
+  tab.click("Rub out the sketch")
+  expect tab.is_visible("Traded H for M")
+}
+
+test "a trade gets a sketch out of a dead end" {
+  tab = open_tab("/")
+  keep(tab, "D1 H5, D3 H3")
+  lay(tab, "DOLTS D1 H5")
+  tab.click("Spell D3 H3")
+  tab.click("Ask a neighbor for a word")
+  expect hints(tab) == ["“Nothing fits there. Try another line.”"]
+  trade(tab, "H", "B")
+  expect hints(tab) == ["ABLER"]
+  tab.click("ABLER")
+  expect pile(tab) == "INORS" and steps.raise(tab) == "It holds!"
+  expect tab.texts(css(".score")) == ["18 letters. A blue ribbon takes 14 or fewer."]
+}
+
+test "a tile that's in a beam can't be given, or given back" {
+  tab = open_tab("/")
+  tab.click("Trade a tile")
+  expect tab.texts(css("fieldset:first-of-type label")).join("") == "EHILNORST"
+  tab.click("Never mind")
+
+  tab.click("Hen Coop")
+  trade(tab, "U", "B")
+  mark(tab, "C1 F4")
+  for letter in ["B", "A", "R", "N"] { tab.click(css(".tile", text: letter)) }
+  tab.click("Lay beam")
+  tab.click("Trade back")
+  expect guidance(tab) == "There's no B left to give back. Take down a beam that has one."
+  expect drawn(tab) == "BARN" and tab.is_disabled("B, from the trade")
+
+  tab.click("Take down BARN C1 F4")
+  expect guidance(tab).starts_with("Drag on the grid")
+  tab.click("Trade back")
+  expect pile(tab) == as_brought and tab.count(css(".traded, .deal")) == 0
+}
+
+test "the new tile is the last of its letter to be used, and can go back until then" {
+  tab = hen_coop()
+  trade(tab, "E", "T")
+  lay(tab, "LOFT F4 I1")
+  expect not tab.is_disabled("T, from the trade")
+  tab.click("Trade back")
+  expect drawn(tab) == "LOFT" and pile(tab) == "ACDEEINOPRSU"
+}
+
+test "a tile can be traded, and traded back, by keyboard alone" {
+  tab = hen_coop()
+  mark(tab, "C1 F4")
+  tab.press_in("Trade a tile", "enter")
+  tab.press("escape")
+  expect tab.count(css(".chalk")) == 1 and tab.is_focused("Trade a tile")
+
+  for key in ["enter", "u", "tab", "a", "right", "enter"] { tab.press(key) }
+  expect tab.is_visible("Traded U for B") and tab.is_focused("Trade back")
+  tab.press("enter")
+  expect pile(tab) == as_brought
+  tab.press("ctrl+z")
+  expect tab.is_visible("Traded U for B")
+}
