@@ -17,11 +17,11 @@ pub type Stage =
   | trying
   | tried(Trial)
 
-// A verdict is only shown with the frame and the building that it's about. If anything changes
-// either of those, the verdict goes.
+// A verdict is only shown with the beams and the building that it's about. If anything changes
+// either of those, the verdict goes. The tiles that are left in the pile have no part in it.
 pub fn Attempt.stage_for(self, plan: Plan, frame: Frame, open_lines: [Line]) -> Stage {
   claim (result is :standing(_) | :folding(_) | :in_doubt)
-    == (self is :judged(judgment) and judgment.plan == plan and judgment.frame == frame)
+    == (self is :judged(judgment) and judgment.plan == plan and judgment.frame.beams == frame.beams)
   claim if result is :standing(_) {
     self is :judged(judgment) and judgment.verdict is :braced | :taut(_)
   }
@@ -33,17 +33,18 @@ pub fn Attempt.stage_for(self, plan: Plan, frame: Frame, open_lines: [Line]) -> 
 
   // The same goes for a trial, which is about the open lines too.
   claim if result is :tried(trial) {
-    trial.plan == plan and trial.frame == frame and trial.open_lines == open_lines
+    trial.plan == plan and trial.frame.beams == frame.beams and trial.open_lines == open_lines
   }
 
   match self {
     :hauling => :hauling
     :trying => :trying
     :tried(trial)
-      if trial.plan == plan and trial.frame == frame and trial.open_lines == open_lines =>
-        :tried(trial)
+      if trial.plan == plan
+        and trial.frame.beams == frame.beams
+        and trial.open_lines == open_lines => :tried(trial)
     :judged(judgment)
-      if judgment.plan == plan and judgment.frame == frame => match judgment.verdict {
+      if judgment.plan == plan and judgment.frame.beams == frame.beams => match judgment.verdict {
         :braced => :standing(false)
         :taut(_) => :standing(true)
         :loose(motion) => :folding(motion)

@@ -159,3 +159,66 @@ test "a tile can be traded, and traded back, by keyboard alone" {
   tab.press("ctrl+z")
   expect tab.is_visible("Traded U for B")
 }
+
+test "another tab's trade leaves a haul, a verdict or a trial as it is" {
+  (tab, other) = (open_tab("/"), open_tab("/"))
+  (button, delay, heading) = each(
+    ("Raise the frame", 2s, "It holds!"),
+    ("Raise the frame", 4s, "It holds!"),
+    ("Try the sketch", 1s, "It would hold"),
+  )
+  lay(tab, "AIR F5 H3")
+  keep(tab, "D1 H5")
+  tab.set_frame_rate(10)
+  tab.click(button)
+  wait(delay)
+  trade(other, "H", "M")
+  wait(3s)
+  expect tab.texts(css(".outcome h3")) == [heading]
+}
+
+test "of two tabs that are choosing, only the first gets the trade" {
+  (tab, other) = (hen_coop(), open_tab("/"))
+  for control in ["Trade a tile", "Give C", "Get W"] { tab.click(control) }
+  trade(other, "U", "B")
+  wait(100ms)
+  expect tab.count(css("dialog")) == 0 and pile(tab) == "ABCDEEFILNOOPRST"
+}
+
+test "a choice doesn't outlast its tile or its building" {
+  (tab, other) = (hen_coop(), open_tab("/"))
+  for control in ["Trade a tile", "Give U", "Get B"] { tab.click(control) }
+  lay(other, "CURL C1 F4")
+  wait(100ms)
+  tab.click("Trade")
+  expect said(tab) == "There's no U in the pile." and drawn(tab) == "CURL"
+  other.click("Goat Shed")
+  wait(100ms)
+  expect tab.count(css("dialog")) == 0 and tab.is_visible("Trade a tile")
+}
+
+test "a trade doesn't lose a beam that another tab has only just laid" {
+  (given, letters) = each(("U", "ADEEFINOOPST"), ("F", "ABDEEINOOPST"))
+  tab = hen_coop()
+  tab.store(:local, "barn-of-words", `{"beams":{"hen_coop":["CURL C1 F4"]}}`, is_heard: false)
+  trade(tab, given, "B")
+  expect drawn(tab) == "CURL" and pile(tab) == letters and tab.is_disabled("Undo")
+}
+
+test "a beam doesn't lose a trade that another tab has only just made, or use its tile" {
+  (word, words, letters) = each(("SOIL", "SOIL", "ABCDEEFNOPRT"), ("CURL", "", "ABCDEEFILNOOPRST"))
+  tab = hen_coop()
+  tab.store(:local, "barn-of-words", `{"trades":{"hen_coop":"UB"}}`, is_heard: false)
+  lay(tab, "{word} C1 F4")
+  expect drawn(tab) == words and pile(tab) == letters and tab.is_visible("Traded U for B")
+}
+
+test "a save from before there were trades opens with none made" {
+  tab = hen_coop()
+  save =
+    `{"beams":{"hen_coop":["CURL C1 F4"]},"best":{"stable":21},"sketches":{"hen_coop":["F4 I1"]}}`
+  tab.store(:local, "barn-of-words", save)
+  tab.reload()
+  expect drawn(tab) == "CURL" and kept(tab) == "F4 I1" and tab.is_visible("Stable, blue ribbon")
+  expect pile(tab) == "ADEEFINOOPST" and tab.is_visible("Trade a tile")
+}
