@@ -108,20 +108,28 @@ test "the game can still be played when nothing can be saved" {
 type Move =
   | take_down
   | rub_out
+  | trade_or_trade_back
   | undo
   | redo
   | go_to_next
   | other_takes_down
   | other_rubs_out
+  | other_trades
   | other_goes_to_next
 
-// The words in the picture, and the lines in the sketch's list.
-data Look { words: Text, lines: List<Text> }
+// The words in the picture, the lines in the sketch's list, and the tile from a trade.
+data Look { words: Text, lines: List<Text>, new_tile: Text = "" }
 
 // What one building has looked like, as one tab can go back and forth through it.
 data Versions { earlier: List<Look> = [], now: Look, later: List<Look> = [] }
 
-fn look(tab: BrowserTab) -> Look { Look { words: drawn(tab), lines: tab.texts(css(".entry")) } }
+fn look(tab: BrowserTab) -> Look {
+  Look {
+    words: drawn(tab),
+    lines: tab.texts(css(".entry")),
+    new_tile: tab.texts(css(".traded")).join(""),
+  }
+}
 
 // Takes down the first beam or rubs out the first line, if there is one, and says what's left.
 fn remove_first(tab: BrowserTab, move: Move, now: Look) -> Look? {
@@ -157,7 +165,7 @@ test "every change can be undone and redone, until another tab changes that same
   tab = open_tab("/")
   tab.store(:local, "barn-of-words", json.encode(start))
   other = open_tab("/")
-  for _ in 0..30 {
+  for _ in 0..38 {
     move = Move.all[dice.below(Move.all.size)]
     edit versions = model[at]
     match move {
@@ -167,6 +175,16 @@ test "every change can be undone and redone, until another tab changes that same
       :other_takes_down | :other_rubs_out => if remove_first(other, move, versions.now)
           is some(now) {
         versions = Versions { now }
+      }
+      :trade_or_trade_back => {
+        new_tile = if versions.now.new_tile.is_empty() { "Z" } else { "" }
+        if new_tile.is_empty() { tab.click("Trade back") } else { steps.trade(tab, "H", new_tile) }
+        now = Look { ..versions.now, new_tile }
+        versions = Versions { earlier: versions.earlier + [versions.now], now }
+      }
+      :other_trades => if versions.now.new_tile.is_empty() {
+        steps.trade(other, "H", "Q")
+        versions = Versions { now: Look { ..versions.now, new_tile: "Q" } }
       }
       :undo => if versions.earlier.pop() is some(before) {
         tab.click("Undo")
