@@ -51,7 +51,7 @@ test "the rules open and close" {
   tab = open_tab("/")
   tab.click("How to play")
   expect tab.is_visible("How to raise a barn") and tab.count(css("figure .beam")) == 7
-  for control in ["Keep this line", "Try the sketch"] {
+  for control in ["Keep this line", "Try the sketch", "Trade a tile"] {
     expect tab.has_text(css("dialog"), control)
   }
 

@@ -123,3 +123,31 @@ test "on a phone, a finger keeps a line and marks it again, with the grid, word 
   lowest = tab.bounding_box(css(".pile"))
   expect lowest.y + lowest.height - tab.bounding_box(css("header")).y <= 800.0
 }
+
+test "on a phone, a finger trades a tile, and the grid, word and pile stay in view" {
+  set_time_limit(120s)
+  tab = open_blank_tab()
+  tab.add_touch_screen()
+  tab.resize(390, 800)
+  tab.visit("/")
+  tab.tap("Great Barn")
+  mark(tab, "A4 A1")
+  tab.tap("Ask a neighbor for a word")
+  pile = tab.bounding_box(css(".pile"))
+  for control in ["Trade a tile", "Give W", "Get Z", "Trade"] { tab.tap(control) }
+  expect tab.is_visible("Traded W for Z") and tab.bounding_box(css(".pile")) == pile
+  expect_in_view(tab)
+
+  for letter in ["Z", "O", "N", "E"] { tab.tap(css(".tile:nth-child({place_of(tab, letter)})")) }
+  tab.tap("Lay beam")
+  mark(tab, "C7 I7")
+  tab.tap("Trade back")
+  expect drawn(tab) == "ZONE" and guidance(tab).starts_with("There's no Z left to give back.")
+  expect_in_view(tab)
+}
+
+fn place_of(tab: BrowserTab, letter: Str) -> Int {
+  1
+    + (tab.texts(css(".tile")).find_where(tile => tile == letter)
+      else panic("it isn't in the pile"))
+}

@@ -21,6 +21,9 @@ pub view Help(on.close, children: view()) {
       <li>
         "Beams that only touch, or cross between squares, aren't joined. A stone pegs whatever lies on it."
       </li>
+      <li>
+        "A letter short? “Trade a tile” swaps one that's left in the pile for any other letter. Each building has one trade, and you can “Trade back” unless a beam needs the new tile."
+      </li>
       <li>"Use few enough letters, and you win a blue ribbon."</li>
     </ul>
     <h3>"Sketch it first"</h3>
