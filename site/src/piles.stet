@@ -9,7 +9,7 @@ pub data InUse { letter: Capital }
 
 pub type Pile { pub readonly brought: Text, pub readonly letters: Text, pub readonly trade: Trade? }
   claim @letters.size == @brought.size
-  claim if @trade is none { @letters == @brought }
+  claim if @trade is some(trade) { @brought.bytes.has(trade.given) } else { @letters == @brought }
   claim if @trade is some(trade) {
     every letter: u8 {
       tiles(@letters, letter) == tiles(@brought, letter) + gain(trade, letter)

@@ -3,7 +3,7 @@ import json { Json }
 import ./frame { Beam, Frame }
 import ./grid
 import ./judgment { Judgment }
-import ./piles { Capital, Pile }
+import ./piles { Capital, Pile, Trade }
 import ./plans { Plan }
 import ./sketch { Sketch }
 
@@ -42,17 +42,30 @@ pub fn Progress.frame_for(self, plan: Plan) -> Frame {
 }
 
 pub fn Progress.keep(edit self, plan: Plan, beams: [Beam]) {
+  claim every other: Text {
+    other == plan.name or @beams.get(other) == (old @beams).get(other)
+  }
+
   @beams[plan.name] = beams.map(beam => beam.text())
+}
+
+spec fn Progress.has_trade(self, plan: Plan, trade: Trade) -> Bool {
+  @trades.get(plan.name) is some(saved)
+    and saved.bytes == [trade.given, trade.got]
+    and plans.pile_for(plan).bytes.has(trade.given)
 }
 
 // A saved trade is made afresh too, and is left out if the rules refuse it.
 pub fn Progress.pile_for(self, plan: Plan) -> Pile {
   claim result.brought == plans.pile_for(plan)
+  claim every trade: Trade { (result.trade == trade) == @has_trade(plan, trade) }
 
   var pile = Pile(plans.pile_for(plan))
   saved = @trades.get(plan.name) else return pile
-  [given, got] = saved.bytes.filter_map(letter => Capital.of(letter)) else return pile
-  _ = pile.make_trade(given, got, Frame(pile.letters)) catch _ { return pile }
+  [given, got] = saved.bytes else return pile
+  (some(tile), some(letter)) = (Capital.of(given), Capital.of(got)) else return pile
+  prove (Frame(pile.letters).left(tile) > 0) == pile.letters.bytes.has(tile)
+  _ = pile.make_trade(tile, letter, Frame(pile.letters)) catch _ { return pile }
   pile
 }
 
@@ -60,7 +73,7 @@ pub fn Progress.pile_for(self, plan: Plan) -> Pile {
 pub fn Progress.keep_pile(edit self, plan: Plan, pile: Pile) {
   require pile.brought == plans.pile_for(plan)
   claim if old @frame_for(plan).can_be_spelled_from(pile.letters) {
-    @pile_for(plan).trade == pile.trade
+    every trade: Trade { @has_trade(plan, trade) == (pile.trade == trade) }
   } else {
     identical(self, old self)
   }
@@ -77,7 +90,7 @@ pub fn Progress.keep_pile(edit self, plan: Plan, pile: Pile) {
   // A saved beam that's left out for want of a letter mustn't turn up along with the new tile.
   @keep(plan, frame.beams)
   if pile.trade is some(trade) {
-    @trades[plan.name] = "{Char(trade.given)}{Char(trade.got)}"
+    @trades[plan.name] = Text.of([trade.given, trade.got])
   } else {
     _ = @trades.swap_remove(plan.name)
   }
