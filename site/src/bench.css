@@ -50,7 +50,7 @@ input { flex: 1; min-width: 0; height: 2.6rem; font: 700 1.15rem var(--font-lett
 .tools { margin: 0.6rem 0 0 -0.5rem }
 
 /* The focus mustn't end up behind the buttons at the foot. */
-.entry button, .offcut, .tools button { scroll-margin-bottom: 7rem }
+.pile-heading button, .entry button, .offcut, .tools button { scroll-margin-bottom: 7rem }
 
 @media (max-width: 760px) {
   .pile { row-gap: 0.3rem }
