@@ -24,6 +24,8 @@ it's refused, and the player is asked to take down a beam that has that letter.
   that's all but stuck could be shown a motion that only rounding allows.
 - **A neighbor may be unsure** of a sketch that's very crowded, or takes nearly the whole pile. He
   thinks in a worker, so he's also unsure if the browser can't load one.
+- **An older build of the page drops the trades when it saves,** as from a tab that was left open. A
+  beam that needed the new tile is then left out.
 
 ## How to play
 
@@ -79,6 +81,8 @@ any of them.
   with the new letter is in a beam.
 - Trading and trading back are each one step of Undo. They leave the marked line, the word that's being
   spelled and any verdict. "Take all down" and rubbing out the sketch leave the trade.
+- If two tabs act in the same instant, a trade that would take a tile from the other's new beam isn't
+  made, and a beam that needs a tile which the other has just traded away isn't laid.
 
 These must always hold:
 
@@ -116,6 +120,18 @@ one, put its stem in a file in site/src/words/. Removing a word drops it from sa
   and uses the letters that the trial counted, whatever its words and their order (trial.stet). So all
   that's said below about a verdict goes for a trial's too. Counting its stars is only tested.
 
+**Trades**
+
+- A trade is accepted just when the pile has had none, the letters differ, and a tile with the given
+  letter is left. The pile is then in order, and is the neighbors' but for that one tile. So it always
+  has as many tiles as they brought (piles.stet).
+- Trading back is refused just when no tile with the new letter is left, and otherwise restores the
+  neighbors' pile. Neither step leaves a beam without its tiles (piles.stet).
+- A building's frame is built from its saved pile, which is the neighbors' while no trade is saved.
+  Saving a trade changes no other building's beams or trade, no sketch and no best count, and saving
+  anything else changes no trade (progress.stet). That the building's own beams come back the same
+  is only tested, and so are the buttons, the mark on the tile, and the order of the neighbors' piles.
+
 **A frame only stands with a proof** (verdict.stet). It's worked out exactly, in whole numbers.
 
 - A braced frame can't even begin to move: the only velocities that keep all of its pegs together
@@ -133,12 +149,12 @@ numbers, and that a frame then can't really move, is the usual theory, and isn't
 
 - A frame is judged just when it has a beam on every roof point, and it's judged with exactly its own
   beams and pegs, on its building's stones (judgment.stet).
-- The page's stage only has a verdict while the frame and the building are the ones that were
+- The page's stage only has a verdict while the beams and the building are the ones that were
   judged, and a fold that it has is of that frame's own pegs. It only has a trial while the open lines
   are the same too (stages.stet).
 - Recording a result changes nothing unless that frame stood. If it did, only its own building's best
   count of letters changes, and the award follows from that (progress.stet). A save that's edited by
-  hand is believed about its awards, though not about its beams.
+  hand is believed about its awards, though not about its beams or its trades.
 
 The compiler also checks that no handler judges a frame in any other way, or saves except through
 three functions in yard.stet. That the views draw that same frame and stage is only tested, and so is
@@ -180,7 +196,7 @@ Everything is in site/src.
 
 | | |
 |-|-|
-| Words and beams | words, grid, frame, pegs, plans, chalk, spelling, progress |
+| Words and beams | words, grid, frame, pegs, plans, piles, chalk, spelling, progress |
 | The sketch and its hints | sketch, hints, lookahead, crossword |
 | The verdict | judgment, trial, verdict |
 | Proving that it stands | bracing, welding, locking, stalling, hinges, equations, quadratics |
@@ -188,8 +204,9 @@ Everything is in site/src.
 | Checking the fall | motion, transform |
 | The page's state | yard, draft, raising, stages |
 | The picture | scene, board, timber, sketched, pointing, neighbors, finished, scenery, drawing |
-| The controls | app, plan_tabs, bench, suggestions, outcome, help |
+| The controls | app, plan_tabs, bench, trading, suggestions, outcome, help |
 
 The page uses Stet's look, icons, tabs, dialog, tooltips, shortcuts and extra/undo. It leaves out the
-combobox, since hints should come only when asked for, and work on a phone without its keyboard. It
-leaves out toasts, since the reason for refusing a word should stay beside the word.
+combobox, since hints should come only when asked for, and work on a phone without its keyboard. For
+that last reason, a trade's letters are radio buttons too. It leaves out toasts, since the reason for
+refusing a word or a trade should stay beside it.
