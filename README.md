@@ -79,8 +79,8 @@ any of them.
   several tiles with its letter, it's the last to be used up.
 - "Trade back" restores the neighbors' pile, and allows another trade. It's refused while every tile
   with the new letter is in a beam.
-- Trading and trading back are each one step of Undo. They leave the marked line, the word that's being
-  spelled and any verdict. "Take all down" and rubbing out the sketch leave the trade.
+- Trading and trading back are each one step of Undo. They leave this tab's marked line and word, and
+  another tab's verdict. "Take all down" and rubbing out the sketch leave the trade.
 - If two tabs act in the same instant, a trade that would take a tile from the other's new beam isn't
   made, and a beam that needs a tile which the other has just traded away isn't laid.
 

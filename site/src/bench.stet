@@ -64,9 +64,9 @@ view WordField() {
 
 view Guidance() {
   <div class="guidance">
-    <p role="status" class.danger={draft.objection is not none}>
-      match (draft.objection, draft.mark) {
-        (some(objection), _) => "{objection}"
+    <p role="status" class.danger={draft.complaint is not none}>
+      match (draft.complaint, draft.mark) {
+        (some(complaint), _) => "{complaint}"
         (
           none,
           :clear,

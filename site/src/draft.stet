@@ -23,13 +23,19 @@ pub live tiles: List<u8> = if @line is some(line) {
 }
 
 pub live objection: Text? = match @line {
-  _ if @tried == :trading_back and yard.pile.objection_to_trading_back(yard.laid) is some(reason) =>
-    reason
   some(line) if @tried == :keeping => yard.kept.objection(line, yard.laid)
   some(line) if @tried == :laying or @word.size >= line.size =>
     spelling.objection(yard.laid, line, @word)
   none if @tried is :laying | :keeping => "Mark a line on the grid first."
   else => none
+}
+
+// What the bench says. A refusal to trade back is no fault of the line, so it isn't an objection.
+pub live complaint: Text? = if @tried == :trading_back
+    and yard.pile.objection_to_trading_back(yard.laid) is some(reason) {
+  reason
+} else {
+  @objection
 }
 
 pub fn press(square: Square) { mark_afresh(@mark.pressed(square)) }

@@ -222,3 +222,10 @@ test "a save from before there were trades opens with none made" {
   expect drawn(tab) == "CURL" and kept(tab) == "F4 I1" and tab.is_visible("Stable, blue ribbon")
   expect pile(tab) == "ADEEFINOOPST" and tab.is_visible("Trade a tile")
 }
+
+test "with every tile in a beam, there's nothing to give" {
+  tab = hen_coop()
+  lay(tab, "PONIES A8 F8, CLOUD A7 E7, AFTER A6 E6")
+  tab.click("Trade a tile")
+  expect pile(tab) == "" and tab.is_visible("Every tile is in a beam. Take one down first.")
+}
