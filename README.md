@@ -19,13 +19,17 @@ it's refused, and the player is asked to take down a beam that has that letter.
 ## Limits
 
 - **A rare frame is "Too close to call",** since a frame only stands with a proof. raising.tests has a
-  Bank Barn that gets this third verdict, though it can't move.
+  Bank Barn that gets this third verdict, though it can't move. A few frames that can plainly fold get
+  it too, which is a bug (REVIEWS.md).
 - **A fold is checked to a billionth of a square,** in floating point, and not exactly. So a frame
-  that's all but stuck could be shown a motion that only rounding allows.
+  that can't move is sometimes told that it folds, by a motion that only rounding allows. REVIEWS.md
+  has such a sketch.
 - **A neighbor may be unsure** of a sketch that's very crowded, or takes nearly the whole pile. He
   thinks in a worker, so he's also unsure if the browser can't load one.
 - **An older build of the page drops the trades when it saves,** as from a tab that was left open. A
   beam that needed the new tile is then left out.
+- **A change can be lost, with no message,** if two tabs save in the same instant. A save that can't be
+  read starts the game afresh.
 
 ## How to play
 
@@ -100,65 +104,66 @@ one, put its stem in a file in site/src/words/. Removing a word drops it from sa
 
 ## What's proved
 
+The proofs are about the rules. That the buttons use the right rule, that the picture shows its answer,
+and that beams and sketches come back from a save as they went in, are only tested. So is counting the
+tiles of a letter that are left in the pile, where a slip could refuse a fair trade.
+
 **Beams and pegs**
 
-- A beam is accepted just when it's a listed word, has the same letter as each beam that it crosses,
-  doesn't lie wholly along one that's there, and the pile has a letter for each empty square that it
-  fills. Every frame keeps those rules, however it was made (frame.stet).
+- A beam is accepted exactly when it's a listed word, has the same letter as each beam that it
+  crosses, doesn't lie wholly along one that's there, and the pile has a letter for each empty square
+  that it fills. Every frame keeps those rules, however it was made (frame.stet).
 - There's a peg wherever two beams share a square, or a beam lies on a stone, and there are no others
   (pegs.stet). In a frame that's judged, each joins the same letter in both beams (judgment.stet).
 
 **Sketches and trials**
 
-- A line is kept just when it's 3 to 7 squares long, lies wholly along no kept line and no beam, and
-  leaves at most 12. It replaces just the lines that it covers. A kept line is open just when it lies
-  wholly along no beam (sketch.stet).
+- A line is kept exactly when it's 3 to 7 squares long, lies wholly along no kept line and no beam,
+  and leaves at most 12. It replaces just the lines that it covers. A kept line is open exactly when
+  it lies wholly along no beam (sketch.stet).
 - Putting a sketch in a save leaves the beams and the best counts as they were (progress.stet). The
-  compiler checks that trying one saves nothing. That the sketch's buttons change only the sketch is
-  only tested.
+  compiler checks that trying one saves nothing.
 - A frame that's raised with just the lines that were tried gets the very same verdict as the trial,
-  and uses the letters that the trial counted, whatever its words and their order (trial.stet). So all
-  that's said below about a verdict goes for a trial's too. Counting its stars is only tested.
+  and uses the letters that the trial counted, whatever its words and their order (trial.stet). So a
+  trial is right or wrong exactly when the raising would be. Counting its stars is only tested.
 
 **Trades**
 
-- A trade is accepted just when the pile has had none, the letters differ, and a tile with the given
-  letter is left. The pile is then in order, and is the neighbors' but for that one tile. So it always
-  has as many tiles as they brought (piles.stet).
-- Trading back is refused just when no tile with the new letter is left, and otherwise restores the
+- A trade is accepted exactly when the pile has had none, the letters differ, and a tile with the
+  given letter is left. The pile is then in order, and is the neighbors' but for that one tile. So it
+  always has as many tiles as they brought (piles.stet).
+- Trading back is refused exactly when no tile with the new letter is left, and otherwise restores the
   neighbors' pile. Neither step leaves a beam without its tiles (piles.stet).
-- A building's frame is built from its saved pile, which is the neighbors' while no trade is saved.
-  Saving a trade changes no other building's beams or trade, no sketch and no best count, and saving
-  anything else changes no trade (progress.stet). That the building's own beams come back the same
-  is only tested, and so are the buttons, the mark on the tile, and the order of the neighbors' piles.
+- A building with no trade saved has the neighbors' pile (progress.stet). That those piles are in
+  alphabetical order is only tested.
+- Saving a trade changes no other building, no sketch and no award, and saving anything else changes no
+  trade (progress.stet). That it leaves the building's own beams as they were is only tested.
 
 **A frame only stands with a proof** (verdict.stet). It's worked out exactly, in whole numbers.
 
-- A braced frame can't even begin to move: the only velocities that keep all of its pegs together
-  are zero (bracing.stet).
-- A taut frame can't begin to move once its stuck parts are welded. Each of those is stuck by its own
-  pegs and earlier welds, with no help from the other beams (welding.stet). Either no accelerations
-  keep its pegs together, however it begins to move, since a weighted sum of squares that would have
-  to be zero is always positive (locking.stet). Or it has just one way to go, and that way's power
-  series comes to a term that can't keep them together (stalling.stet).
+- A braced frame can't even begin to move without pulling a peg apart (bracing.stet).
+- A taut frame is braced once its stuck parts are treated as solid. Each such part is stuck by its own
+  pegs and the parts that were found before it (welding.stet). Either every way that it could begin to
+  move pulls its pegs apart at once (locking.stet), or it has just one way to go, and that pulls them
+  apart more slowly (stalling.stet).
 
-These proofs stop at the equations, and are stated for whole numbers. That they carry over to real
-numbers, and that a frame then can't really move, is the usual theory, and isn't proved here.
+These proofs stop at the equations for the pegs, and are stated for whole numbers. That they carry over
+to real numbers, and that a frame then can't really move, is the usual theory, and isn't proved here.
+Nor is it proved that a frame which can't move stands, or that one which can is shown to fold.
 
 **From the verdict to the page**
 
-- A frame is judged just when it has a beam on every roof point, and it's judged with exactly its own
-  beams and pegs, on its building's stones (judgment.stet).
-- The page's stage only has a verdict while the beams and the building are the ones that were
-  judged, and a fold that it has is of that frame's own pegs. It only has a trial while the open lines
-  are the same too (stages.stet).
+- A frame is judged exactly when it has a beam on every roof point, and it's judged with exactly its
+  own beams and pegs, on its building's stones (judgment.stet).
+- A verdict lasts only while the beams and the building are the ones that were judged, and its fold
+  is of that frame's own pegs. A trial lasts only while the open lines are the same too (stages.stet).
 - Recording a result changes nothing unless that frame stood. If it did, only its own building's best
   count of letters changes, and the award follows from that (progress.stet). A save that's edited by
-  hand is believed about its awards, though not about its beams or its trades.
+  hand can give any award, but its beams and trades still have to keep the rules.
 
 The compiler also checks that no handler judges a frame in any other way, or saves except through
-three functions in yard.stet. That the views draw that same frame and stage is only tested, and so is
-reading each building's stones and roof points from their names.
+three functions in yard.stet. Reading each building's stones and roof points from their names is only
+tested.
 
 ## What's checked on every call
 
@@ -176,11 +181,12 @@ open, have all been laid on a copy of the frame by the proved rules (hints.stet)
 - **That a frame gets a verdict at all.** Stuck parts and motions are found by searches, and a miss
   makes a frame too close to call. That happens to none of the 3,000 random frames that the tests try.
   It can happen to a part that would stall but for a joint in one strut. It can also happen to a frame
-  with under 0.15 radians of play, if some of its pegs can pull against each other.
+  that can move, even a long way, if some of its pegs can pull against each other.
 - **That a frame which can't move is never failed, and a fold only moves loose beams.** A stuck part
   gives a hair within that billionth of a square, and a taut line can magnify it. So parts that are
   proved stuck, or don't give when they're leaned on alone, are first held still. That misses a part
-  which gives alone, but only in a way that the rest of the frame blocks.
+  which gives alone, but only in a way that the rest of the frame blocks. It can also miss a stuck part
+  once more beams are pegged to it.
 - **That a neighbor finds the good words, and is right when he says that there are none.** He only says
   so after a search that has tried everything. The tests compare his advice with trying every word, on
   240 small sketches, and follow his hints in random orders to the end of every building.
