@@ -51,3 +51,53 @@ README.md names each of these gaps, or now does.
 - **A save that's cut short starts the game afresh, ribbons and all, with no message.** Its text is
   kept in the browser, but the page doesn't say so.
 - **LIED isn't in the word list.**
+
+## 2027-01-08, a second review, at ca40cc9
+
+**Tried.** I looked where the review above didn't. Its bugs are still open, as no code has changed.
+
+- *How folds go on and end,* for about 550,000 generated shapes, through a native build. In 187,000 of
+  them, about half made to nearly jam, I looked between the poses for a jump to a shape that the frame
+  can't reach. Only one step was in doubt, by 0.004 of a square, and I didn't follow it up.
+- *Hints,* for 356 random sketches in Chromium, with beams, trades and overlapping lines, against a
+  separate solver. 333 were right, and none was wrong. The solver ran out of time on the other 23, one
+  of which was the neighbor's only "I'm not sure". No worker was left after 60 quick questions.
+- *The page,* in Chromium: the focus and shortcuts, coming Back to a tab after another has saved, a
+  frozen tab, cleared storage, dark and forced colors, phones held sideways, and two fingers.
+
+I found no wrong verdict, and lost no saved work. Each bug was seen in Chromium, from a new game.
+
+### Bugs
+
+**1. A fold can freeze partway, and leave a beam hanging in the sky.**
+
+- *Input.* In the Hen Coop, lay REFINES B2 H2, FINEST D2 I2, COUPON F7 F2 and LAD A8 C8, and raise it.
+- *Right answer.* It all comes down, as it does without FINEST. LAD is pegged to nothing, and COUPON
+  has one peg. SPEC.md says that any loose parts fold, and README.md that beams stop at the grass.
+- *What it did.* It rightly said "It folds!", but everything stopped dead in under a second, with the
+  slider at its end. LAD stays in midair, about six squares up, and COUPON stays upright on its peg.
+- *Another,* as a sketch in the Corn Crib: keep D8 J2, D1 G1, G1 J1, I3 K1, J5 J2, J3 J1 and A8 C8, and
+  try it. It stops in half a second, when A8 C8 has dropped half a square.
+- *How often.* Of 168,695 generated shapes that reach the stars and fold, 384 stopped early while
+  still moving. That takes no account of whether they can be spelled, and some look nearly finished.
+
+**2. Pinching to zoom in on the grid rubs out the marked line and its word.** This one is small.
+
+- *Input.* On a 390 by 800 touch screen, in the Hen Coop, mark C1 F4 and pick S, O and I. Put two
+  fingers on D6 and G5, and spread them.
+- *Right answer.* The page zooms, and the line and SOI stay. The player only asked for a closer look.
+- *What it did.* It zoomed, emptied the word, dropped the line, and said "Now pick the beam's other
+  end." There's nothing to undo. With the fingers on D6 and H6, it marks a new line between them.
+
+**3. "Take back a letter" takes back more than one.** This one is small too.
+
+- *Input.* In the Hen Coop, mark C1 F4 and type SOILS. It says "The line has 4 squares, and SOILS has 5
+  letters." Press "Take back a letter".
+- *Right answer.* SOIL, which fits. The line is empty, so there's no laid letter to skip over.
+- *What it did.* It left SOI. With no line marked, one press takes back the whole of SOIL.
+
+### For the owner to decide
+
+- **A fold is cut off after eight seconds, even if it's still falling.** In the Hen Coop, raise AUDIO
+  F4 J8 and INSPECT I7 I1. They stop just short of lying down. About 1 in 70 of the shapes above was
+  still moving when its time ran out. It looks deliberate, but README.md doesn't mention it.
