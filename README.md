@@ -10,12 +10,6 @@ It's written in Stet, whose pages are experimental. It has been tried only in Ch
     stet test           # some tests need Chromium
     stet prove
 
-## Open question
-
-**What should "Trade back" do while the new tile is in a beam?** The ticket doesn't say. Keeping the
-beam would use a letter that the pile doesn't have, and taking it down would lose work unasked. So
-it's refused, and the player is asked to take down a beam that has that letter.
-
 ## Limits
 
 - **A rare frame is "Too close to call",** since a frame only stands with a proof. raising.tests has a
@@ -82,7 +76,7 @@ any of them.
 - The pile stays in alphabetical order. The new tile is marked, and is otherwise like any other. Of
   several tiles with its letter, it's the last to be used up.
 - "Trade back" restores the neighbors' pile, and allows another trade. It's refused while every tile
-  with the new letter is in a beam.
+  with the new letter is in a beam, and the player is asked to take down a beam that has that letter.
 - Trading and trading back are each one step of Undo. They leave this tab's marked line and word, and
   another tab's verdict. "Take all down" and rubbing out the sketch leave the trade.
 - If two tabs act in the same instant, a trade that would take a tile from the other's new beam isn't
