@@ -96,6 +96,16 @@ test "a trial says when the whole would take more than the pile" {
   expect try_sketch(tab) == ["It would fold", tally]
 }
 
+test "a sketch that sways beside a taut line would fold" {
+  set_time_limit(120s)
+  tab = open_tab("/")
+  tab.click("Stable")
+  keep(tab, "C7 C1, C7 G7, D7 D1, D1 F1, C4 H4, G4 I4, F1 K1, I4 I2")
+  expect try_sketch(tab)[0] == "It would fold"
+  wait(8s)
+  expect chalked_at(tab, "C7 C1", "C7").y > 700.0
+}
+
 test "a sketch can be too close to call" {
   set_time_limit(120s)
   tab = open_tab("/")

@@ -110,6 +110,36 @@ test "a frame that has only a little play folds" {
   expect steps.raise(tab) == "It folds!"
 }
 
+// The two beams from D1 to I1 stay pulled straight while the posts sway.
+test "a frame that sways beside a taut line folds, with or without a beam hung on it" {
+  set_time_limit(120s)
+  tab = open_tab("/")
+  tab.click("Stable")
+  steps.lay(tab, "PORCHES C7 C1, PYLON C7 G7, YIELDED D7 D1, DAB D1 F1, CLAUSE C4 H4, SET G4 I4")
+  steps.lay(tab, "BARING F1 K1")
+  expect steps.raise(tab) == "It folds!"
+  tab.click("Back to work")
+  steps.lay(tab, "TSK I4 I2")
+  expect steps.raise(tab) == "It folds!"
+  expect tab.texts(css(".moved"))
+    == ["Every peg held, but PORCHES, PYLON, YIELDED, CLAUSE, SET and TSK could still move."]
+  wait(8s)
+  expect drawn_at(tab, "PORCHES", "C7").y > 700.0
+  expect meet(drawn_at(tab, "SET", "I4"), drawn_at(tab, "TSK", "I4"))
+}
+
+test "two posts that can sway fold, though a taut line holds one of them at its foot" {
+  set_time_limit(120s)
+  tab = open_tab("/")
+  tab.click("Stable")
+  steps.lay(tab, "PORCHES C7 C1, PONY C7 F7, OBLIGED D7 D1, CISTERN C4 I4, DIM D1 F1, FURL F6 I3")
+  steps.lay(tab, "LAD I3 I1, MEAD F1 I1")
+  expect steps.raise(tab) == "It folds!"
+  wait(8s)
+  expect drawn_at(tab, "PORCHES", "C7").x > 400.0
+  expect meet(drawn_at(tab, "OBLIGED", "D1"), Point { x: 300.0, y: 700.0 })
+}
+
 test "a frame can't be raised until it reaches every roof point" {
   tab = open_tab("/")
   tab.click("Take down STRAW H5 H1")
