@@ -62,6 +62,39 @@ fn without_danglers(lines: [Line], stones: [Square]) -> List<Line> {
   if held.size == lines.size { held } else { without_danglers(held, stones) }
 }
 
+// Two posts and two level plates make a parallelogram, so it can sway. One post stands on a stone.
+// The other's foot is tied to a stone by one beam, or by two end to end, which stay pulled straight.
+// The lower plate is spliced to make it longer, and a beam may stand on its end. The posts come first.
+pub fn swaying_frame(seed: Int) -> (List<Line>, List<Square>) {
+  var dice = random.new(u64(seed))
+  left = dice.below(2)
+  right = left + 1 + dice.below(3) / 2
+  far = right + 4 + dice.below(2)
+  knee = if dice.below(4) == 0 { far } else { right + 2 }
+  (top, middle) = (1 + dice.below(2), 4 + dice.below(2))
+  tip = right + 5 + dice.below(3)
+  ends = [
+    (left, top, left, 7),
+    (right, top, right, 7),
+    (left, top, right + 1 + dice.below(3), top),
+    (left, middle, right + 4, middle),
+    (right + 3, middle, tip, middle),
+    (right, 7, knee, 7),
+    (knee, 7, far, 7),
+    (tip, middle, tip, if dice.below(4) == 0 { middle } else { middle - 2 }),
+  ]
+
+  is_mirrored = dice.below(2) == 0
+  lines = ends.filter_map(((x, y, to_x, to_y)) => {
+    grid.line_between(square_at(x, y, is_mirrored), square_at(to_x, to_y, is_mirrored))
+  })
+  (lines, [left, far].map(x => square_at(x, 7, is_mirrored)))
+}
+
+fn square_at(x: Int, y: Int, is_mirrored: Bool) -> Square {
+  Square { x: if is_mirrored { grid.columns - 1 - x } else { x }, y }
+}
+
 pub table solution(plan: Plan) -> Str {
   :woodshed   => "BOARD D5 D1, STRAW H5 H1, BEAMS D5 H5, AIR F5 H3"
   :hen_coop   => "SOIL C1 F4, LOFT F4 I1"

@@ -149,11 +149,16 @@ const jointed_plates: List<(Text, Text)> = [
 
 // Adds two beams that each have one end on the frame, and meet at their other ends. Those go round
 // two different circles, which don't share an arc. So if the frame can't move, then nor can they.
-fn with_pair(lines: [Line], stones: [Square], seed: Int) -> List<Line> {
+fn with_pair(
+  lines: [Line],
+  stones: [Square],
+  seed: Int,
+  may_be_straight: Bool = true,
+) -> List<Line> {
   var dice = random.new(u64(seed))
   solid = grid.squares.filter(it => stones.has(it) or lines.any(line => line.covers(it)))
   newest = lines[lines.size - 1].squares()
-  is_straight = dice.below(4) > 0
+  is_straight = dice.below(4) > 0 and may_be_straight
   for _ in 0..2000 {
     knee = grid.squares[dice.below(88)]
     (a, b) = (newest[dice.below(newest.size)], solid[dice.below(solid.size)])
@@ -213,6 +218,27 @@ test "when a beam is hung on a frame that's built so that it can't move, only th
   }
 
   expect tried > 75
+}
+
+// A pair of beams with a bend in it follows the frame along, and doesn't brace it.
+test "every frame that's built so that it can sway folds, whatever follows it or hangs from it" {
+  set_time_limit(120s)
+  var wrong = Map<Text, Int>()
+  for seed in 0..100 {
+    var (lines, stones) = helpers.swaying_frame(seed)
+    if seed % 3 > 0 {
+      lines = with_pair(lines, stones, seed, may_be_straight: false)
+    }
+
+    if seed % 2 > 0 and pendulums(lines, stones).last() is some(hung) { lines.push(hung) }
+    match judge(Linkage.of(lines, stones)) {
+      :loose(motion) if motion.moves(0) and motion.moves(1) => {}
+      :loose(_) => wrong.get_or_insert("the posts stay still", 0) += 1
+      other => wrong.get_or_insert(name_of(other), 0) += 1
+    }
+  }
+
+  expect wrong == Map()
 }
 
 fn distance(a: Square, b: Square) -> F64 { (point_of(a) - point_of(b)).length() }
