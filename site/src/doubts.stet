@@ -1,34 +1,59 @@
 // Finds the parts of a frame that seem to be stuck, though there's no proof of it.
 //
 // Such a part gives a hair, within the slack that pegs have for rounding, and a taut line can
-// magnify that into what looks like a fold. So it's held still while a motion is looked for. That
-// never helps a frame to stand.
-import ./equations { TooLarge }
-import ./hinges { Body, Piece }
+// magnify that into what looks like a fold. Or the search loses its way in that hair, and misses a
+// real fold. So such a part is held still while a motion is looked for. That never helps a frame to
+// stand.
+import ./bracing { rate_rows }
+import ./equations { TooLarge, solutions }
+import ./hinges { Body, Piece, is_stiff }
+import ./locking
 import ./pegs { Peg }
 import ./pose { Linkage }
 import ./sway
 import ./welding { Part, Welded }
 
 pub fn held_still(take linkage: Linkage) -> Linkage {
-  while find_doubtful(linkage) is some(part) {
-    joints = linkage.joints + part.welds(linkage)
-    linkage = Welded.of(Linkage { lines: linkage.lines, joints }).linkage()
+  while find_doubtful(linkage) is some(parts) {
+    linkage = Welded.of(with_welds(linkage, parts)).linkage()
   }
 
   linkage
 }
 
+fn with_welds(take linkage: Linkage, parts: [Part]) -> Linkage {
+  linkage.joints.append(parts.flat_map(part => part.welds(linkage)))
+  linkage
+}
+
 // Pieces can only be stuck if they share a stress, so each such set is leaned on by itself.
-fn find_doubtful(linkage: Linkage) -> Part? {
+fn find_doubtful(linkage: Linkage) -> List<Part>? {
   stressed = stressed_sets(linkage) catch _ { return none }
-  for pieces in stressed {
-    pulling = pieces.filter(piece => not only_hangs(piece, pieces.flatten(), linkage.joints))
-    alone = skeleton(pulling, linkage)
-    if sway.find(alone, alone, :full) is none { return Part.of(pulling.flatten()) }
+  for set in stressed {
+    pieces = set.filter(piece => not only_hangs(piece, set.flatten(), linkage.joints))
+    tight = tight_hinges(pieces, linkage) catch _ { [] }
+    if not tight.is_empty() and gives(pieces, with_welds(copy linkage, tight)) { return tight }
+    if not gives(pieces, linkage) { return [Part.of(pieces.flatten())] }
   }
 
   none
+}
+
+fn gives(pieces: [Piece], linkage: Linkage) -> Bool {
+  alone = skeleton(pieces, linkage)
+  sway.find(alone, alone, :full) is not none
+}
+
+// The hinges that can begin to turn, but not in any way that could go on. They may stay pulled
+// tight all the while that the other hinges turn. Each is given as one of its sides, seen from the
+// other.
+fn tight_hinges(pieces: [Piece], linkage: Linkage) -> List<Part> fails TooLarge {
+  alone = skeleton(pieces, linkage)
+  ways = solutions(rate_rows(alone.lines.size, alone.joints), 3 * alone.lines.size)
+  open_ways = locking.open_ways(alone.lines.size, alone.joints)
+  alone.joints
+    .filter(peg => is_stiff(peg, open_ways) and not is_stiff(peg, ways))
+    .map(peg => Part.of([first_body(peg.other, pieces), first_body(peg.beam, pieces)]))
 }
 
 // Two stresses can be mixed into a third, which shows when a piece that they share is left out.
@@ -65,5 +90,8 @@ fn skeleton(pieces: [Piece], linkage: Linkage) -> Linkage {
 
   Linkage { lines: beams.map(beam => linkage.lines[beam]), joints }
 }
+
+// The first body of the piece that a skeleton's beam, or its ground, stands in for.
+fn first_body(stand_in: Body, pieces: [Piece]) -> Body { pieces[(stand_in else -1) + 1][0] }
 
 fn place_of(body: Body, pieces: [Piece]) -> Int? { pieces.find_where(piece => piece.has(body)) }

@@ -1,23 +1,30 @@
 import ./helpers
 
-fn doubtful_in(shape: Str, stones: Str) -> Part? { find_doubtful(helpers.linkage(shape, stones)) }
+fn doubtful_in(shape: Str, stones: Str) -> List<Part>? {
+  find_doubtful(helpers.linkage(shape, stones))
+}
 
 test "a stuck part is in doubt, but not a beam that hangs from one of its pegs" {
   shape = "G2 J2, D4 D2, F5 F2, G6 G4, G4 G2, D2 G2"
-  expect doubtful_in(shape, "D4 F5 G6") == Part { base: none, beams: [1, 2, 3, 4, 5] }
+  expect doubtful_in(shape, "D4 F5 G6") == [Part { base: none, beams: [1, 2, 3, 4, 5] }]
 }
 
 test "parallel posts share a stress, but they give, and so aren't in doubt" {
   expect doubtful_in("A1 A5, C1 C5, E1 E5, A5 E5", "A1 C1 E1") is none
 }
 
+test "a line that stays straight while the posts sway is in doubt, but the posts aren't" {
+  expect doubtful_in("D1 F1, F1 I1, C7 C1, D7 D1, C7 E7, C4 E4", "C1 I1")
+    == [Part { base: none, beams: [1] }, Part { base: 0, beams: [1] }]
+}
+
 test "a part doesn't give just by swinging as a whole" {
   expect doubtful_in("A1 A5, C1 C5, E1 E5, A5 E5, A1 E1", "B1") is none
   expect doubtful_in("A1 A7, C3 C7, E5 E7, A7 E7, A1 E5", "B2")
-    == Part { base: 0, beams: [1, 2, 3, 4] }
+    == [Part { base: 0, beams: [1, 2, 3, 4] }]
 }
 
 test "a stuck part is found among other stresses that give" {
   shape = "E2 K2, A7 E7, E7 E1, E6 G4, G4 I2, E1 G1, G1 I1, F6 J2, D8 F6"
-  expect doubtful_in(shape, "I1 K2 A7") == Part { base: none, beams: [0, 1, 2, 5, 6] }
+  expect doubtful_in(shape, "I1 K2 A7") == [Part { base: none, beams: [0, 1, 2, 5, 6] }]
 }

@@ -77,7 +77,7 @@ fn between(pieces: [Piece], joints: [Peg]) -> List<Peg> {
   hinges
 }
 
-fn is_stiff(peg: Peg, ways: [List<Int>]) -> Bool {
+pub fn is_stiff(peg: Peg, ways: [List<Int>]) -> Bool {
   ways.all(way => turn_of(peg.beam, way) == turn_of(peg.other, way))
 }
 
