@@ -106,6 +106,16 @@ test "a sketch that sways beside a taut line would fold" {
   expect chalked_at(tab, "C7 C1", "C7").y > 700.0
 }
 
+test "a trial's fold goes on until a line that's pegged to nothing lies on the grass" {
+  set_time_limit(120s)
+  tab = open_tab("/")
+  tab.click("Corn Crib")
+  keep(tab, "D8 J2, D1 G1, G1 J1, I3 K1, J5 J2, J3 J1, A8 C8")
+  expect try_sketch(tab)[0] == "It would fold"
+  wait(8s)
+  for end in ["A8", "C8"] { expect chalked_at(tab, "A8 C8", end).y.is_near(760.0, 1.0) }
+}
+
 test "a sketch can be too close to call" {
   set_time_limit(120s)
   tab = open_tab("/")

@@ -140,6 +140,18 @@ test "two posts that can sway fold, though a taut line holds one of them at its 
   expect meet(drawn_at(tab, "OBLIGED", "D1"), Point { x: 300.0, y: 700.0 })
 }
 
+// The grass is at 760. The spliced beams are whipped round as one end of them lands.
+test "a fold goes on until a beam that's pegged to nothing lies on the grass" {
+  tab = open_tab("/")
+  tab.click("Hen Coop")
+  steps.lay(tab, "REFINES B2 H2, FINEST D2 I2, COUPON F7 F2, LAD A8 C8")
+  expect steps.raise(tab) == "It folds!"
+  wait(8s)
+  for (word, end) in [("LAD", "A8"), ("LAD", "C8"), ("COUPON", "F7"), ("COUPON", "F2")] {
+    expect drawn_at(tab, word, end).y.is_near(760.0, 1.0)
+  }
+}
+
 test "a frame can't be raised until it reaches every roof point" {
   tab = open_tab("/")
   tab.click("Take down STRAW H5 H1")
