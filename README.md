@@ -18,6 +18,7 @@ It's written in Stet, whose pages are experimental. It has been tried only in Ch
 - **A fold is checked to a billionth of a square,** in floating point, and not exactly. So a frame
   that can't move is sometimes told that it folds, by a motion that only rounding allows. REVIEWS.md
   has such a sketch.
+- **A fold lasts eight seconds at most,** so a part that's toppling slowly may stop short of the grass.
 - **A neighbor may be unsure** of a sketch that's very crowded, or takes nearly the whole pile. He
   thinks in a worker, so he's also unsure if the browser can't load one.
 - **An older build of the page drops the trades when it saves,** as from a tab that was left open. A
@@ -54,7 +55,8 @@ any of them.
   like two beams pulled straight between stones, is called taut, and stands.
 - A frame that the page can neither prove to stand nor find a motion for is "too close to call". It
   doesn't fail, it isn't recorded as raised, and the player is asked for another brace.
-- As they fold, beams pass in front of each other and of the stones, and stop at the grass.
+- As they fold, beams pass in front of each other and of the stones, and stop at the grass. Loose parts
+  keep falling until they come to rest, or the fold's time is up.
 
 **The sketch**
 

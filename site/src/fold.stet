@@ -1,7 +1,7 @@
 // Lets a loose frame fall under its own weight, with a pose for each sixtieth of a second.
 import ./motion { Motion }
 import ./pose { Linkage, Placement, Point, Pose, ground }
-import ./settle { settle }
+import ./settle { Demand, settle }
 
 pub const poses_a_second = 60
 const most_poses = 8 * poses_a_second
@@ -11,6 +11,9 @@ const gravity = 0.002
 const speed_kept = 0.96
 const top_speed = 0.12
 const resting_speed = 0.001
+
+// Most jams pass, so wedged beams are let go this often.
+const poses_between_releases = 10
 
 // A frame that's perfectly balanced would stand for ever, so a gust blows for the first second.
 const gust = Placement { shift: Point { x: 0.0006 }, turn: 0.0001 }
@@ -28,19 +31,46 @@ pub fn fall(sway: Motion, welded: Linkage) -> Motion {
   sway
 }
 
+// A step can jam, if a beam is whipped round too fast or a joint is pulled quite straight. The
+// beams that are in the way are then wedged, so that they can't turn, and everything goes on
+// falling.
 fn tumble(linkage: Linkage, take poses: List<Pose>) -> List<Pose> {
-  var still_poses = 0
+  has_head_start = poses.size > 1
+  var still_poses = 0, wedged = List<Int>()
   while poses.size < most_poses and still_poses < poses_a_second / 3 {
-    now = poses[poses.size - 1]
-    next = settle(linkage, coasted(linkage, poses), :above_ground) else break
-    travel = linkage.most_travel(now, next)
-    if travel > motion.longest_step { break }
+    if poses.size % poses_between_releases == 0 { wedged = [] }
+    next = next_pose(linkage, poses, wedged) else {
+      // A frame that jams before it has moved may do better with a head start.
+      if not has_head_start and Motion.checked(linkage, copy poses) is none { break }
+      wedged = beams_in_the_way(linkage, poses)
+      next_pose(linkage, poses, wedged) else break
+    }
 
+    travel = linkage.most_travel(poses[poses.size - 1], next)
     still_poses = if travel < resting_speed { still_poses + 1 } else { 0 }
     poses.push(next)
   }
 
   poses
+}
+
+fn next_pose(linkage: Linkage, poses: [Pose], wedged: [Int]) -> Pose? {
+  now = poses[poses.size - 1]
+  demand = Demand { turns: wedged.map(beam => (beam, now[beam].turn)), is_above_ground: true }
+  next = try settle(linkage, coasted(linkage, poses), demand)
+  if linkage.most_travel(now, next) <= motion.longest_step { next } else { none }
+}
+
+// With every beam wedged, each part just stays put or slides, which is easy to work out. This
+// starts from there, and lets go of each beam that the next step can do without.
+fn beams_in_the_way(linkage: Linkage, poses: [Pose]) -> List<Int> {
+  var wedged = List.filled_by(linkage.lines.size, beam => Int(beam))
+  for beam in 0..linkage.lines.size {
+    others = wedged.filter(other => other != beam)
+    if next_pose(linkage, poses, others) is not none { wedged = others }
+  }
+
+  wedged
 }
 
 // Where the beams would go next, if there were no pegs and no ground.

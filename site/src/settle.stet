@@ -5,8 +5,8 @@ import ./motion
 import ./pose { Linkage, Placement, Point, Pose, ground }
 import ./transform { Transform }
 
-// What has to hold as well as the pegs.
-pub type Demand = turned(beam: Int, turn: F64) | above_ground
+// What has to hold as well as the pegs. `turns` has some beams, and the turn that each must have.
+pub data Demand { turns: List<(Int, F64)>, is_above_ground: Bool = false }
 
 // A pose, and how far it is from fitting.
 data Fit { pose: Pose, conditions: List<Condition>, strain: F64 }
@@ -22,7 +22,9 @@ pub fn settle(linkage: Linkage, take guess: Pose, demand: Demand) -> Pose? {
 
   var best = measure(linkage, guess, demand)
   var damping = 1e-3, strain_to_beat = best.strain / 2.0, idle_rounds = 0
-  while not best.conditions.all(condition => condition.error.abs() < motion.slack / 2.0) {
+
+  // This goes by the whole strain, since evening it out between the pegs can make one gap wider.
+  while not (best.strain.sqrt() < 0.9 * motion.slack) {
     if idle_rounds == patience { return none }
     idle_rounds += 1
 
@@ -83,12 +85,11 @@ fn conditions_at(linkage: Linkage, pose: [Placement], demand: Demand) -> List<Co
     conditions.push(Condition { error: gap.y, slopes: down })
   }
 
-  match demand {
-    :turned(beam, turn) =>
-      conditions.push(Condition { error: pose[beam].turn - turn, slopes: [(3 * beam + 2, 1.0)] })
-    :above_ground => conditions.append(buried_ends(linkage, pose))
+  for (beam, turn) in demand.turns {
+    conditions.push(Condition { error: pose[beam].turn - turn, slopes: [(3 * beam + 2, 1.0)] })
   }
 
+  if demand.is_above_ground { conditions.append(buried_ends(linkage, pose)) }
   conditions
 }
 

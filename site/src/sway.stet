@@ -5,7 +5,7 @@ import math { pi }
 import random
 import ./motion { Motion, longest_step }
 import ./pose { Linkage, Placement, Point, Pose }
-import ./settle { settle }
+import ./settle { Demand, settle }
 
 // A beam is leaned on until it has turned by this many radians.
 const full_lean = 0.15
@@ -49,7 +49,7 @@ fn lean_on(
   for step in 1..=steps {
     guess = if step == 1 and shake > 0 { shaken(linkage, shake) } else { poses[step - 1] }
     eased = (F64(step) / F64(steps) * pi / 2.0).sin()
-    pose = settle(welded, guess, :turned(beam, turn * eased)) else break
+    pose = settle(welded, guess, Demand { turns: [(beam, turn * eased)] }) else break
     if linkage.most_travel(poses[step - 1], pose) > longest_step { break }
     poses.push(pose)
   }
