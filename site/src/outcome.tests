@@ -116,6 +116,22 @@ test "a trial's fold goes on until a line that's pegged to nothing lies on the g
   for end in ["A8", "C8"] { expect chalked_at(tab, "A8 C8", end).y.is_near(760.0, 1.0) }
 }
 
+test "a sketch that would hold still would, with a triangle added to it" {
+  set_time_limit(120s)
+  tab = open_tab("/")
+  tab.click("Cart Porch")
+  keep(tab, "B3 B1, C5 C1, H4 H1, I5 I1, C1 I1, A2 E2, B3 G3, F2 I5")
+  expect try_sketch(tab)[0] == "It would hold"
+  tab.click("Back to work")
+  keep(tab, "A5 A1")
+  expect try_sketch(tab)[0] == "It would fold"
+  expect tab.texts(css(".moved")) == ["Every peg would hold, but A5 A1 could still move."]
+  tab.click("Back to work")
+  keep(tab, "A3 D6")
+  expect try_sketch(tab)[0] == "It would hold"
+  expect tab.count(css(".loose")) == 0
+}
+
 test "a sketch can be too close to call" {
   set_time_limit(120s)
   tab = open_tab("/")
