@@ -21,9 +21,9 @@ test "a motion starts as the frame was laid, goes somewhere, and doesn't jump" {
   expect not is_allowed([0.0, 0.1])
 }
 
-test "a pose may not pull a peg apart, even by a millionth of a square" {
+test "a pose may not pull a peg apart, even by a hundred-billionth of a square" {
   var strained = leaning(0.05)
-  strained[each(0..3)].shift.y += each(1e-6, F64.nan())
+  strained[each(0..3)].shift.y += each(1e-6, 1e-11, F64.nan())
   expect Motion.checked(rectangle(), [leaning(0.0), strained]) is none
 }
 

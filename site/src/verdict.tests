@@ -147,6 +147,14 @@ const jointed_plates: List<(Text, Text)> = [
   ("F5 I2, H5 J3, B7 E4, E4 H1, H1 J3", "B7 F5 H5"),
 ]
 
+// In each of these, the beams that share a stress could move alone, but the other beams stop them.
+const blocked_frames: List<(Text, Text)> = [
+  ("B3 B1, C5 C1, H4 H1, I5 I1, C1 I1, A2 E2, B3 G3, F2 I5", "B1 E1"),
+  ("J3 J1, I5 I1, D4 D1, C5 C1, C1 I1, G2 K2, E3 J3, C5 F2", "G1 J1"),
+  ("E3 H3, F6 H6, F6 F1, F4 K4, H6 H1, H5 K8, H1 K1, K8 K3, K3 K1", "A1 F1 K1"),
+  ("D3 F1, E5 I1, E2 G4, F4 I4, F3 H1, F1 I1, G3 I3, H4 K1", "A1 F1 K1"),
+]
+
 // Adds two beams that each have one end on the frame, and meet at their other ends. Those go round
 // two different circles, which don't share an arc. So if the frame can't move, then nor can they.
 fn with_pair(
@@ -189,6 +197,33 @@ test "every frame that's built so that it can't move stands" {
     (lines, stones) = rigid_frame(stuck_plates, seed)
     verdict = verdict_of(lines, stones)
     if verdict is not ("braced" | "taut") { wrong.get_or_insert(verdict, 0) += 1 }
+  }
+
+  expect wrong == Map()
+}
+
+test "a frame that stands goes on standing as triangles are added, and only a hung beam moves" {
+  set_time_limit(120s)
+  var wrong = Map<Text, Int>()
+  for seed in 0..80 {
+    (shape, stone_names) = blocked_frames[seed % blocked_frames.size]
+    stones = grid.squares_named(stone_names)
+    var lines = helpers.lines(shape)
+    for pair in 0..3 {
+      lines = with_pair(lines, stones, 3 * seed + pair, may_be_straight: seed % 3 == 0)
+      verdict = judge(Linkage.in_order(lines, stones))
+      if verdict is not :taut(_) { wrong.get_or_insert(name_of(verdict), 0) += 1 }
+    }
+
+    pendulum = pendulums(lines, stones).first() else continue
+    moving = match judge(Linkage.of(lines + [pendulum], stones)) {
+      :loose(motion) => List.filled_by(lines.size + 1, beam => motion.moves(beam))
+      else => []
+    }
+
+    if moving != List.filled(lines.size, false) + [true] {
+      wrong.get_or_insert("not just the hung beam", 0) += 1
+    }
   }
 
   expect wrong == Map()
