@@ -29,8 +29,7 @@ fn with_welds(take linkage: Linkage, parts: [Part]) -> Linkage {
 // Pieces can only be stuck if they share a stress, so each such set is leaned on by itself.
 fn find_doubtful(linkage: Linkage) -> List<Part>? {
   stressed = stressed_sets(linkage) catch _ { return none }
-  for set in stressed {
-    pieces = set.filter(piece => not only_hangs(piece, set.flatten(), linkage.joints))
+  for pieces in stressed {
     tight = tight_hinges(pieces, linkage) catch _ { [] }
     if not tight.is_empty() and gives(pieces, with_welds(copy linkage, tight)) { return tight }
     if not gives(pieces, linkage) { return [Part.of(pieces.flatten())] }
@@ -65,15 +64,7 @@ fn stressed_sets(linkage: Linkage) -> Set<List<Piece>> fails TooLarge {
     sets.append(hinges.stresses(linkage.lines.size, others))
   }
 
-  Set.of(sets)
-}
-
-// Whether a piece meets the other bodies in just one square, where it's free to swing.
-fn only_hangs(piece: Piece, bodies: [Body], joints: [Peg]) -> Bool {
-  meeting = joints
-    .filter(peg => bodies.has(peg.beam) and bodies.has(peg.other))
-    .filter(peg => piece.has(peg.beam) != piece.has(peg.other))
-  Set.of(meeting.map(peg => peg.square)).size < 2
+  Set.of(sets + hinges.wider_stresses(linkage.lines.size, linkage.joints))
 }
 
 // The ground stands in for the first piece, and one beam for each of the others.

@@ -40,7 +40,39 @@ pub fn is_free(beam_count: Size, joints: [Peg]) -> Bool {
 
 // For each stress, the braced pieces that it passes through. One within a piece is left out.
 pub fn stresses(beam_count: Size, joints: [Peg]) -> List<List<Piece>> fails TooLarge {
+  stresses_between(braced_pieces(beam_count, joints), beam_count, joints)
+}
+
+// The pieces of a stress may be able to move alone, and be stopped by others that carry none of it.
+// Those others do carry a stress once the first are made solid, and beams that just follow along
+// never do. So this widens each set by them, again and again, and returns every wider set.
+pub fn wider_stresses(beam_count: Size, joints: [Peg]) -> List<List<Piece>> fails TooLarge {
   pieces = braced_pieces(beam_count, joints)
+  var found = List<List<Piece>>()
+  for stress in stresses_between(pieces, beam_count, joints) {
+    var set = copy stress
+    while widened(set, pieces, beam_count, joints) is some(wider) and not found.has(wider) {
+      found.push(wider)
+      set = wider
+    }
+  }
+
+  found
+}
+
+// None if nothing else bears on the set.
+fn widened(set: [Piece], pieces: [Piece], beam_count: Size, joints: [Peg]) -> List<Piece>?
+    fails TooLarge {
+  solid = in_order(set.flatten())
+  others = pieces.filter(piece => not set.has(piece))
+  bearing = stresses_between([solid] + others, beam_count, joints).filter(it => it.has(solid))
+  if bearing.is_empty() { return none }
+  bodies = in_order(bearing.flatten().flatten())
+  Set.of(bodies.map(body => piece_of(body, pieces))).keys()
+}
+
+fn stresses_between(pieces: [Piece], beam_count: Size, joints: [Peg]) -> List<List<Piece>>
+    fails TooLarge {
   hinges = between(pieces, joints)
   rows = rate_rows(beam_count, hinges)
   columns = List.filled_by(3 * beam_count, i => rows.map(row => row[i]))
@@ -52,8 +84,16 @@ pub fn stresses(beam_count: Size, joints: [Peg]) -> List<List<Piece>> fails TooL
       if forces[2 * i] != 0 or forces[2 * i + 1] != 0 { loaded.push(hinge) }
     }
 
-    bodies_in(loaded).map(body => piece_of(body, pieces))
+    bodies_in(loaded)
+      .filter(body => not only_hangs(body, loaded))
+      .map(body => piece_of(body, pieces))
   })
+}
+
+// A body that's loaded in just one square only passes the load on, between the others that meet
+// there.
+fn only_hangs(body: Body, hinges: [Peg]) -> Bool {
+  Set.of(hinges.filter(it => it.beam == body or it.other == body).map(it => it.square)).size < 2
 }
 
 // A peg that doesn't turn may only be at the end of its swing, and then it turns once the other

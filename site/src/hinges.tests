@@ -32,6 +32,13 @@ test "a plate that a taut line holds still is a suspect by itself" {
   expect suspects_in("{posts}, D5 F5, F5 H5", "A1 C2 D1 H5").first() == "-0123"
 }
 
+test "a stress is widened by the beams that stop it, and not by those that follow it" {
+  blocked = "B3 B1, C5 C1, C1 I1, A2 E2, B3 G3, F2 I5, H4 H1, I5 I1"
+  linkage = helpers.linkage("{each("A5 A1, A3 D6", "B5 B3, B5 C5")}, {blocked}", "B1 E1")
+  beams = wider_stresses(10, linkage.joints).map(pieces => pieces.flatten().filter_map(it => it))
+  expect beams == [[2, 3, 4, 5, 6, 7, 8, 9]]
+}
+
 test "a frame that can begin to move is free if it has no stress, apart from in its stiff pieces" {
   (shape, stones, expected) = each(
     ("A1 A5, A5 E5, E5 E1", "A1 E1", true),

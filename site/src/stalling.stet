@@ -1,6 +1,6 @@
 // The exact test for a rare kind of frame. It has one way to begin moving, and it isn't locked, but
 // its pegs pull apart by the third or a higher power of the time.
-import ./bracing { is_among, keeps_all, rate_rows }
+import ./bracing { is_among, keeps_all, rate_rows, row_for }
 import ./equations { Numbers, TooLarge, dot, solutions, total }
 import ./locking { all_keep_up, change_rows, pull_rows }
 import ./pegs { Peg }
@@ -70,7 +70,13 @@ pub fn stalls(beam_count: Size, joints: [Peg]) -> Bool {
 fn follow(beam_count: Size, joints: [Peg]) -> List<Term>? fails TooLarge {
   width = 3 * beam_count
   [way] = solutions(rate_rows(beam_count, joints), width) else return none
-  rows = change_rows(beam_count, joints)
+
+  // A later term could have any amount of the first way in it, which would only change the timing.
+  // Leaving the slowest beam's turn out of them all keeps the numbers small.
+  turning = List.filled_by(beam_count, beam => Int(beam)).filter(beam => way[3 * beam + 2] != 0)
+  slowest = turning.min_by(beam => way[3 * beam + 2].abs()) else return none
+  steady = List.filled(width, 0) + row_for(slowest, 0, 0, 1, width)
+  rows = change_rows(beam_count, joints) + [steady]
   var terms: List<Term> = [Term { rates: way, pulls: List.filled(width, 0) }]
   while terms.size <= most_terms {
     if confirms_no_next(terms, beam_count, joints) { return terms }

@@ -113,12 +113,23 @@ fn find_stalled(part: Part, linkage: Linkage) -> Part? fails TooLarge {
     smaller = Part.of(piece)
     if smaller.beams.size == part.beams.size {
       if stalling.stalls(beam_count, joints) { return part }
+      if ways.size == 1 and find_stalled_core(part, own, linkage) is some(core) { return core }
     } else if find_stalled(smaller, linkage) is some(stuck) {
       return stuck
     }
   }
 
   none
+}
+
+// Beams that just follow a part along can make its numbers too large, so it's tried without them.
+fn find_stalled_core(part: Part, own: [Peg], linkage: Linkage) -> Part? fails TooLarge {
+  beam_count = linkage.lines.size
+  hinges.wider_stresses(beam_count, own)
+    .map(pieces => Part.of(pieces.flatten()))
+    .first_where(
+      core => core.beams.size < part.beams.size and stalling.stalls(beam_count, core.alone(linkage))
+    )
 }
 
 pub fn Part.of(piece: [Body]) -> Part {
