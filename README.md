@@ -15,7 +15,7 @@ It's written in Stet, whose pages are experimental. It has been tried only in Ch
 - **A rare frame is "Too close to call",** since a frame only stands with a proof. raising.tests has a
   Bank Barn that gets this third verdict, though it can't move. A few frames that can plainly fold get
   it too, which is a bug (REVIEWS.md).
-- **A fold is checked to a billionth of a square,** in floating point, and not exactly. So a frame
+- **A fold is checked to a trillionth of a square,** in floating point, and not exactly. So a frame
   that can't move is sometimes told that it folds, by a motion that only rounding allows. REVIEWS.md
   has such a sketch.
 - **A fold lasts eight seconds at most,** so a part that's toppling slowly may stop short of the grass.
@@ -165,7 +165,7 @@ tested.
 
 A frame only fails with a motion that passes a check in floating point (motion.stet). The motion
 starts as the frame was laid, goes in small steps, moves some beam by a tenth of a square or more,
-stretches none, and keeps every peg together to a billionth of a square. The check uses the same
+stretches none, and keeps every peg together to a trillionth of a square. The check uses the same
 transforms that are drawn (transform.stet), and the compiler keeps it from using the search's
 geometry. Those transforms are only tested.
 
@@ -179,7 +179,7 @@ open, have all been laid on a copy of the frame by the proved rules (hints.stet)
   It can happen to a part that would stall but for a joint in one strut. It can also happen to a frame
   that can move, even a long way, if some of its pegs can pull against each other.
 - **That a frame which can't move is never failed, and a fold only moves loose beams.** A stuck part
-  gives a hair within that billionth of a square, and a taut line can magnify it. So parts that are
+  gives a hair within that trillionth of a square, and a taut line can magnify it. So parts that are
   proved stuck, or don't give when they're leaned on alone, are first held still. That misses a part
   which gives alone, but only in a way that the rest of the frame blocks. It can also miss a stuck part
   once more beams are pegged to it.

@@ -1,3 +1,4 @@
+import ./bracing
 import ./helpers
 
 fn doubtful_in(shape: Str, stones: Str) -> List<Part>? {
@@ -24,7 +25,13 @@ test "a part doesn't give just by swinging as a whole" {
     == [Part { base: 0, beams: [1, 2, 3, 4] }]
 }
 
-test "a stuck part is found among other stresses that give" {
+// The other beams are two taut lines that are strung across the stuck part.
+test "a stuck part is leaned on by itself, apart from the other stresses that pass through it" {
   shape = "E2 K2, A7 E7, E7 E1, E6 G4, G4 I2, E1 G1, G1 I1, F6 J2, D8 F6"
-  expect doubtful_in(shape, "I1 K2 A7") == [Part { base: none, beams: [0, 1, 2, 5, 6] }]
+  linkage = helpers.linkage(shape, "I1 K2 A7")
+  stuck = stressed_sets(linkage)
+    .keys()
+    .filter(pieces => Part.of(pieces.flatten()) == Part { base: none, beams: [0, 1, 2, 5, 6] })
+  expect stuck.map(pieces => gives(pieces, linkage)) == [false]
+  expect bracing.is_braced(9, held_still(linkage).joints)
 }

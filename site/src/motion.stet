@@ -5,7 +5,7 @@ import ./pose { Linkage, Placement, Point, Pose, point_of }
 import ./transform { Transform }
 
 // The two holes of a peg may be this many squares apart, which allows for rounding and no more.
-pub const slack = 1e-9
+pub const slack = 1e-12
 
 // No beam moves farther than this from one pose to the next, so a frame can't jump to another
 // shape.

@@ -21,7 +21,7 @@ pub fn settle(linkage: Linkage, take guess: Pose, demand: Demand) -> Pose? {
   claim never uses Transform.of
 
   var best = measure(linkage, guess, demand)
-  var damping = 1e-3, strain_to_beat = best.strain / 2.0, idle_rounds = 0
+  var damping = 1e-4, strain_to_beat = best.strain / 2.0, idle_rounds = 0
 
   // This goes by the whole strain, since evening it out between the pegs can make one gap wider.
   while not (best.strain.sqrt() < 0.9 * motion.slack) {

@@ -70,7 +70,7 @@ test "a part that swings on one peg is found, however nearly the rest can move" 
   expect verdict_on(shape, "A1 F1 K1") == "loose"
 }
 
-// The last line can turn a long way before any peg is a billionth of a square out.
+// The last line can turn a long way before any peg is out by more than its slack.
 test "a long chain of taut lines isn't failed for a motion that rounding would allow" {
   shape = "A8 C8, C8 E8, C8 C6, C6 C4, C6 E6, E6 G6, E6 E4, E4 E2, E4 G4, G4 I4"
   expect verdict_on(shape, "A8 E8 C4 G6 E2 I4") == "taut"
