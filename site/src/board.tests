@@ -53,6 +53,49 @@ test "a finger marks a line on a phone, without calling up the keyboard" {
   expect not tab.overflows_horizontally(css("html"))
 }
 
+fn open_hen_coop_on_phone() -> BrowserTab {
+  tab = open_blank_tab()
+  tab.add_touch_screen()
+  tab.resize(390, 800)
+  tab.visit("/")
+  tab.tap("Hen Coop")
+  tab
+}
+
+fn touch(tab: BrowserTab, name: Str, finger: Int = 1) {
+  (x, y) = spot(tab, name)
+  tab.finger_down(css("#grid"), x, y, finger)
+}
+
+fn slide(tab: BrowserTab, name: Str, finger: Int = 1) {
+  (x, y) = spot(tab, name)
+  tab.finger_move(css("#grid"), x, y, finger)
+}
+
+fn pick(tab: BrowserTab, letters: Str) {
+  for letter in letters.bytes {
+    tab.tap(css(".tile:nth-child({place_of(tab, "{Char(letter)}")})"))
+  }
+}
+
+test "a pinch on the grid leaves the marked line and its word" {
+  set_time_limit(120s)
+  tab = open_hen_coop_on_phone()
+  touch(tab, "C1")
+  slide(tab, "F4")
+  tab.finger_up()
+  pick(tab, "SOI")
+  touch(tab, "D6")
+  touch(tab, each("G5", "H6"), finger: 2)
+  slide(tab, "B7")
+  tab.finger_up()
+  tab.finger_up(finger: 2)
+  expect tab.value("Word") == "SOI" and guidance(tab).starts_with("4 letters, sloping up.")
+  pick(tab, "L")
+  tab.tap("Lay beam")
+  expect tab.is_visible("Take down SOIL C1 F4")
+}
+
 test "the cursor stops at the edge, and says what's in its square" {
   tab = open_tab("/")
   tab.press_in(css("#grid"), "left")
