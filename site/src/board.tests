@@ -96,6 +96,64 @@ test "a pinch on the grid leaves the marked line and its word" {
   expect tab.is_visible("Take down SOIL C1 F4")
 }
 
+// All that shows of the beam that's being marked and spelled.
+fn draft_in(tab: BrowserTab) -> List<Text?> {
+  marks = [".start", ".chalk rect"].map(mark => {
+    if tab.count(css(mark)) == 0 { none } else { tab.attribute(css(mark), "transform") }
+  })
+
+  marks + [tab.value("Word"), guidance(tab)]
+}
+
+type Pinch = on_the_grid | after_a_drag | second_finger_off | first_finger_off | three_fingers
+
+fn pinch(tab: BrowserTab, how: Pinch) {
+  match how {
+    :on_the_grid | :three_fingers => {
+      touch(tab, "F4")
+      touch(tab, "I4", finger: 2)
+    }
+    :after_a_drag => {
+      touch(tab, "I4")
+      slide(tab, "F4")
+      touch(tab, "I4", finger: 2)
+    }
+    :second_finger_off => {
+      touch(tab, "F4")
+      tab.finger_down(css("h1"), 20.0, 10.0, finger: 2)
+    }
+    :first_finger_off => {
+      tab.finger_down(css("h1"), 20.0, 10.0, finger: 2)
+      touch(tab, "F4")
+    }
+  }
+
+  if how == :three_fingers { touch(tab, "I7", finger: 3) }
+  slide(tab, "F2")
+  if how == :three_fingers { tab.finger_up(finger: 3) }
+  tab.finger_up(finger: 2)
+  tab.finger_up()
+}
+
+test "no pinch changes what's marked or spelled, and one finger still marks a line after it" {
+  set_time_limit(120s)
+  (ends, word) = each(("", "so"), ("C1", "so"), ("C1 F4", "soi"), ("C1 F4", "soils"))
+  tab = open_hen_coop_on_phone()
+  mark(tab, ends)
+  tab.type("Word", word)
+  tab.press("enter")
+  before = draft_in(tab)
+  for how in Pinch.all {
+    pinch(tab, how)
+    expect (how, draft_in(tab)) == (how, before)
+  }
+
+  touch(tab, "A8")
+  slide(tab, "A2")
+  tab.finger_up()
+  expect guidance(tab).starts_with("7 letters, down.")
+}
+
 test "the cursor stops at the edge, and says what's in its square" {
   tab = open_tab("/")
   tab.press_in(css("#grid"), "left")
