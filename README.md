@@ -37,6 +37,9 @@ To plan a shape before spelling it, press "Keep this line" for each of its lines
 sketch". Pick a line from the sketch's list to spell it. Point at an entry, focus it or rest a finger
 on it, to pick out its line or beam in the picture.
 
+Pinch to look closer. That leaves the word, and the marked line or the one end of it, as they were
+before the first finger touched.
+
 If you're a letter short, press "Trade a tile", and choose a tile to give and a letter to get.
 
 A frame that stands on few enough letters wins a blue ribbon. Frames, sketches, trades, ribbons and

@@ -1,6 +1,7 @@
 // The grid that lines are marked on, by mouse, finger or keyboard.
+import browser
 import ./chalk
-import ./draft
+import ./draft { Snapshot }
 import ./drawing { along, reach, to_square, unit }
 import ./grid { Line, Square, columns, rows }
 import ./yard
@@ -12,23 +13,32 @@ pub view GridLines() {
   </g>
 }
 
+// A pointer that's down, the square where it went down, and the draft as it was until then.
+data Hold { pointer: Int, from: Square, before: Snapshot }
+
 // This goes on top of the beams, so that a line can start from any of their letters.
 pub view Board() {
   var cursor = Square { x: 0, y: rows - 1 }
-
-  // The pointer that's down, and the square where it went down.
-  var held: (Int, Square)? = none
+  var held: Hold? = none
 
   fn press(event: PointerEvent) {
-    if event.button != 0 { return }
+    if event.button != 0 or is_another_finger(event) { return }
     @cursor = square_under(event)
-    @held = (event.id, @cursor)
+    @held = Hold { pointer: event.id, from: @cursor, before: draft.snapshot() }
     draft.press(@cursor)
+  }
+
+  // A second finger, anywhere on the page, means that the first was only the start of a pinch.
+  fn watch_for_pinch() {
+    document.on_pointerdown(event => if not event.is_primary and @held is some(hold) {
+      draft.restore(hold.before)
+      @held = none
+    })
   }
 
   fn move(event: PointerEvent) {
     @cursor = square_under(event)
-    if @held is some((id, from)) and id == event.id { draft.drag(from, @cursor) }
+    if @held is some(hold) and hold.pointer == event.id { draft.drag(hold.from, @cursor) }
   }
 
   fn release(event: PointerEvent) {
@@ -47,7 +57,7 @@ pub view Board() {
     if draft.line is not none { Window.focus("word") }
   }
 
-  <g class="board">
+  <g class="board" on.mount={watch_for_pinch()}>
     match draft.mark {
       :clear => {}
       :started(from) => <Start from={from}/>
@@ -120,6 +130,10 @@ view ChalkLine(line: Line) {
       </g>
     }
   </g>
+}
+
+fn is_another_finger(event: PointerEvent) -> Bool {
+  event.touch and browser.event_of(event.handle)?.as<browser.PointerEvent>()?.is_primary == false
 }
 
 fn square_under(event: PointerEvent) -> Square {

@@ -38,6 +38,17 @@ pub live complaint: Text? = if @tried == :trading_back
   @objection
 }
 
+// The whole draft as it once was, to go back to.
+pub type Snapshot { mark: Chalk, typed: Text, tried: Tried }
+
+pub fn snapshot() -> Snapshot { Snapshot { mark: @mark, typed: @typed, tried: @tried } }
+
+pub fn restore(earlier: Snapshot) {
+  @mark = earlier.mark
+  @typed = earlier.typed
+  @tried = earlier.tried
+}
+
 pub fn press(square: Square) { mark_afresh(@mark.pressed(square)) }
 pub fn mark_along(kept: Line) { mark_afresh(:drawn(kept.start, kept)) }
 
