@@ -26,6 +26,30 @@ test "tiles spell around the letters that are already on the line" {
   expect tab.value("Word") == "BE"
 }
 
+test "taking back a letter takes just one, with no line or from a word that's too long for it" {
+  tab = open_tab("/")
+  tab.click("Hen Coop")
+  tab.type("Word", "SOIL")
+  tab.click("Take back a letter")
+  expect tab.value("Word") == "SOI"
+  mark(tab, "C1 F4")
+  tab.type("Word", "SOILS")
+  tab.click("Take back a letter")
+  expect tab.value("Word") == "SOIL"
+  tab.click("Lay beam")
+  expect drawn(tab) == "SOIL"
+}
+
+test "taking back a letter only skips the line's own letters once the word fits" {
+  tab = open_tab("/")
+  mark(tab, "F5 H3")
+  tab.type("Word", "AIRS")
+  tab.click("Take back a letter")
+  expect tab.value("Word") == "AIR"
+  tab.click("Take back a letter")
+  expect tab.value("Word") == "A"
+}
+
 test "a word that's refused says why, and changes nothing" {
   (word, reason) = each(
     ("BLOW", "The line has 5 squares, and BLOW has 4 letters."),
