@@ -50,6 +50,30 @@ test "taking back a letter only skips the line's own letters once the word fits"
   expect tab.value("Word") == "A"
 }
 
+test "whatever the line and the word, one press takes back one letter that the player gave" {
+  (ends, pattern) = each(
+    ("", ""),
+    ("A8", ""),
+    ("A8 D8", "····"),
+    ("F5 H3", "A·R"),
+    ("C3 E3", "·A·"),
+    ("D5 H1", "B···W"),
+  )
+  tab = open_tab("/")
+  mark(tab, ends)
+  is_blank = pattern.replace("·", ".").bytes.map(square => square == '.')
+  for size in 1..=12 {
+    word = "ABCDEFGHIJKL".first_bytes(size)
+    tab.type("Word", word)
+    tab.click("Take back a letter")
+
+    // On the line, letters that are already in a beam go along with the last one that isn't.
+    var left = size - 1
+    while size <= is_blank.size and left > 0 and not is_blank[left] { left -= 1 }
+    expect tab.value("Word") == word.first_bytes(left)
+  }
+}
+
 test "a word that's refused says why, and changes nothing" {
   (word, reason) = each(
     ("BLOW", "The line has 5 squares, and BLOW has 4 letters."),
