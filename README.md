@@ -53,6 +53,8 @@ any of them.
   lie wholly along one beam that's already there.
 - Beams join where they have the same letter in the same square, and nowhere else. A peg swivels, so
   two beams in a line need two shared squares to be stiff. A stone pegs any beam that lies on it.
+- "Take back a letter" takes back the last letter that isn't already in a beam, and any after it. If
+  the word is longer than its line, or no line is marked, it takes back just the last letter.
 - Each letter comes out of the pile once. Taking a beam down gives back those that it alone used.
 - A frame fails if it can really move, and that motion is shown. One that can only *begin* to move,
   like two beams pulled straight between stones, is called taut, and stands.

@@ -74,7 +74,11 @@ pub fn add_tile(letter: u8) {
 }
 
 pub fn take_back_tile() {
-  spell(if @line is some(line) { spelling.without_last_tile(yard.laid, line, @word) } else { "" })
+  if @line is some(line) and @word.size <= line.size {
+    spell(spelling.without_last_tile(yard.laid, line, @word))
+  } else {
+    spell(@word.first_bytes(max(@word.size - 1, 0)))
+  }
 }
 
 pub fn rub_out() {
