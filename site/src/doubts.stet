@@ -64,7 +64,8 @@ fn stressed_sets(linkage: Linkage) -> Set<List<Piece>> fails TooLarge {
     sets.append(hinges.stresses(linkage.lines.size, others))
   }
 
-  Set.of(sets + hinges.wider_stresses(linkage.lines.size, linkage.joints))
+  wider = hinges.wider_stresses(linkage.lines.size, linkage.joints) catch _ { [] }
+  Set.of(sets + wider)
 }
 
 // The ground stands in for the first piece, and one beam for each of the others.

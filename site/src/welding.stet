@@ -123,13 +123,11 @@ fn find_stalled(part: Part, linkage: Linkage) -> Part? fails TooLarge {
 }
 
 // Beams that just follow a part along can make its numbers too large, so it's tried without them.
-fn find_stalled_core(part: Part, own: [Peg], linkage: Linkage) -> Part? fails TooLarge {
+fn find_stalled_core(part: Part, own: [Peg], linkage: Linkage) -> Part? {
   beam_count = linkage.lines.size
-  hinges.wider_stresses(beam_count, own)
-    .map(pieces => Part.of(pieces.flatten()))
-    .first_where(
-      core => core.beams.size < part.beams.size and stalling.stalls(beam_count, core.alone(linkage))
-    )
+  wider = hinges.wider_stresses(beam_count, own) catch _ { return none }
+  cores = wider.map(pieces => Part.of(pieces.flatten())).filter(core => core != part)
+  cores.first_where(core => stalling.stalls(beam_count, core.alone(linkage)))
 }
 
 pub fn Part.of(piece: [Body]) -> Part {
