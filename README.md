@@ -12,12 +12,14 @@ It's written in Stet, whose pages are experimental. It has been tried only in Ch
 
 ## Limits
 
-- **A rare frame is "Too close to call",** since a frame only stands with a proof. raising.tests has a
-  Bank Barn that gets this third verdict, though it can't move. A few frames that can plainly fold get
-  it too, which is a bug (REVIEWS.md).
-- **A fold is checked to a trillionth of a square,** in floating point, and not exactly. So a frame
-  that can't move is sometimes told that it folds, by a motion that only rounding allows. REVIEWS.md
-  has such a sketch.
+- **A rare frame is "Too close to call",** if the page can neither prove that it stands nor find a
+  motion. Nearly all such frames can't move, like the Bank Barn in raising.tests. A very few can, if
+  several joints stay pulled straight as they go, like this sketch of the Covered Bridge: A2 D2, C7 H7,
+  C7 C2, C4 F7, C3 G3, F7 F5, F5 F3, G7 I5, G3 K3, H7 K7, I5 K3 and K7 K2.
+- **A fold is checked to a trillionth of a square,** in floating point, and not exactly. So it isn't
+  proved that a frame which can't move is never shown to fold, though no such frame is known.
+- **A fold shows one way of falling,** which may not move every loose beam. A joint that starts out
+  pulled tight stays stiff, even if it could bend later on.
 - **A fold lasts eight seconds at most,** so a part that's toppling slowly may stop short of the grass.
 - **A neighbor may be unsure** of a sketch that's very crowded, or takes nearly the whole pile. He
   thinks in a worker, so he's also unsure if the browser can't load one.
@@ -99,6 +101,10 @@ These must always hold:
 4. A building has one trade at most, and its pile always has as many tiles as the neighbors brought.
 5. A trade changes no beam, no other building, no sketch, and no award that's already won.
 6. For a player who never trades, every answer is as it was before there were trades.
+7. A frame or sketch that can't move is never shown to fold, and one that can move never stands.
+8. A fold shows only a motion that the frame really allows, and ends with no beam left in midair
+   that's held by nothing.
+9. Looking closer changes nothing that's marked or spelled.
 
 The list has about 16,000 words and was written for this page, so it lacks some real ones. To add
 one, put its stem in a file in site/src/words/. Removing a word drops it from saved frames too.
@@ -181,21 +187,22 @@ open, have all been laid on a copy of the frame by the proved rules (hints.stet)
 
 - **That a frame gets a verdict at all.** Stuck parts and motions are found by searches, and a miss
   makes a frame too close to call. That happens to none of the 3,000 random frames that the tests try.
-  It can happen to a part that would stall but for a joint in one strut. It can also happen to a frame
-  that can move, even a long way, if some of its pegs can pull against each other.
+  It can happen to a part that would stall but for a joint in one strut, or whose numbers grow too
+  large. The tests also build frames that must sway, and frames that must stand with triangles added.
 - **That a frame which can't move is never failed, and a fold only moves loose beams.** A stuck part
-  gives a hair within that trillionth of a square, and a taut line can magnify it. So parts that are
-  proved stuck, or don't give when they're leaned on alone, are first held still. That misses a part
-  which gives alone, but only in a way that the rest of the frame blocks. It can also miss a stuck part
-  once more beams are pegged to it.
+  gives a hair within that trillionth of a square, and a taut line can magnify it. So parts are first
+  held still if they're proved stuck, or don't give when they're leaned on, alone or with the beams
+  that bear on them. So are tight hinges, if their part gives without them.
+- **That a fold ends at rest or after eight seconds, with nothing in midair.** Beams that jam a fold are
+  kept from turning for a moment, while the rest goes on. The tests look at the ends of over 200 folds.
 - **That a neighbor finds the good words, and is right when he says that there are none.** He only says
   so after a search that has tried everything. The tests compare his advice with trying every word, on
   240 small sketches, and follow his hints in random orders to the end of every building.
 - That a fold stays above ground, and that every building can be raised within par.
-- The word list's endings and lengths, the hints with no line open, saving, Undo and everything
-  that's drawn. The tests read every building's pegs back from the picture. They also leave out each
-  beam that the roof points can spare, and read back that the fold keeps its pegs together and its
-  beams whole.
+- The word list's endings and lengths, the hints with no line open, saving, Undo, pinching, taking back
+  a letter and everything that's drawn. The tests read every building's pegs back from the picture.
+  They also leave out each beam that the roof points can spare, and read back that the fold keeps its
+  pegs together and its beams whole.
 
 ## The code
 
