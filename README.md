@@ -192,7 +192,7 @@ open, have all been laid on a copy of the frame by the proved rules (hints.stet)
 - **That a frame which can't move is never failed, and a fold only moves loose beams.** A stuck part
   gives a hair within that trillionth of a square, and a taut line can magnify it. So parts are first
   held still if they're proved stuck, or don't give when they're leaned on, alone or with the beams
-  that bear on them. So are tight hinges, if their part gives without them.
+  that bear on them. So are tight hinges, if their part still gives once they are.
 - **That a fold ends at rest or after eight seconds, with nothing in midair.** Beams that jam a fold are
   kept from turning for a moment, while the rest goes on. The tests look at the ends of over 200 folds.
 - **That a neighbor finds the good words, and is right when he says that there are none.** He only says

@@ -63,8 +63,9 @@ fn without_danglers(lines: [Line], stones: [Square]) -> List<Line> {
 }
 
 // Two posts and two level plates make a parallelogram, so it can sway. One post stands on a stone.
-// The other's foot is tied to a stone by one beam, or by two end to end, which stay pulled straight.
-// The lower plate is spliced to make it longer, and a beam may stand on its end. The posts come first.
+// The other's foot is tied to a stone by one beam, or by two end to end, which stay pulled
+// straight. The lower plate is spliced to make it longer, and a beam may stand on its end. The
+// posts come first.
 pub fn swaying_frame(seed: Int) -> (List<Line>, List<Square>) {
   var dice = random.new(u64(seed))
   left = dice.below(2)
@@ -88,6 +89,7 @@ pub fn swaying_frame(seed: Int) -> (List<Line>, List<Square>) {
   lines = ends.filter_map(((x, y, to_x, to_y)) => {
     grid.line_between(square_at(x, y, is_mirrored), square_at(to_x, to_y, is_mirrored))
   })
+
   (lines, [left, far].map(x => square_at(x, 7, is_mirrored)))
 }
 
