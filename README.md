@@ -1,87 +1,114 @@
 # Raise a Barn of Words
 
-Cross words as level, upright and diagonal beams, pegged at shared letters. Then let the neighbors
-haul up the frame, and see whether it holds. There are nine buildings, from a woodshed to the great
-barn, each with its own pile of letters.
+This is a word game about making a frame that stands up. You spell wooden beams from a pile of letters
+and lay them on a grid, level, upright or diagonal. Beams are pegged together where they share a
+letter. Pegs swivel, so a rectangle sags where a triangle holds. When your frame is ready, the neighbors
+haul it up and let go, and you see whether it stands or folds. There are nine buildings to raise, from a
+woodshed to the great barn, and each has its own pile of letters.
 
-It's written in Stet, whose pages are experimental. It has been tried only in Chromium.
+## How to run it
 
-    stet run --watch    # serves the page, and needs Node 22.15 or later
-    stet test           # some tests need Chromium
-    stet prove
+The game is a web page with no server. It's written in Stet, whose pages are experimental, and it has
+been tried only in Chromium. You need `stet` and Node 22.15 or later. Run these in this folder:
 
-## Limits
+    stet run --watch    # serves the game at http://127.0.0.1:8080
+    stet test           # runs the tests, some of which need Chromium
+    stet prove          # checks the proofs
 
-- **A rare frame is "Too close to call",** if the page can neither prove that it stands nor find a
-  motion. Nearly all such frames can't move, like the Bank Barn in raising.tests. A very few can, if
-  several joints stay pulled straight as they go, like this sketch of the Covered Bridge: A2 D2, C7 H7,
-  C7 C2, C4 F7, C3 G3, F7 F5, F5 F3, G7 I5, G3 K3, H7 K7, I5 K3 and K7 K2.
-- **A fold is checked to a trillionth of a square,** in floating point, and not exactly. So it isn't
-  proved that a frame which can't move is never shown to fold, though no such frame is known.
-- **A fold shows one way of falling,** which may not move every loose beam. A joint that starts out
-  pulled tight stays stiff, even if it could bend later on.
-- **A fold lasts eight seconds at most,** so a part that's toppling slowly may stop short of the grass.
-- **A neighbor may be unsure** of a sketch that's very crowded, or takes nearly the whole pile. He
-  thinks in a worker, so he's also unsure if the browser can't load one.
-- **An older build of the page drops the trades when it saves,** as from a tab that was left open. A
-  beam that needed the new tile is then left out.
-- **A change can be lost, with no message,** if two tabs save in the same instant. A save that can't be
-  read starts the game afresh.
+## A first building
+
+Squares are named as on a chessboard. The columns run from A to K and the rows from 1 to 8, so A1 is at
+the bottom left. A line is named by its two ends, as in F5 H3.
+
+A new game opens on the Woodshed, where three beams are already laid. The posts BOARD and STRAW stand on
+the two stones, and BEAMS lies across their tops, where the two stars are.
+
+    5  B E A M S
+    4  O . . . T
+    3  A . . . R
+    2  R . . . A
+    1  D . . . W
+       D E F G H
+
+1. Press "Raise the frame". The neighbors haul it up and let go, and the rectangle sags to the grass.
+   The page says "It folds!"
+2. Press "Back to work", and drag from F5, the A of BEAMS, to H3, the R of STRAW.
+3. Type AIR, and press "Lay beam". That makes a triangle of the corner, and takes only an I from the pile.
+4. Press "Raise the frame" again. The page says "It holds!" and "14 letters. That wins the blue ribbon!"
 
 ## How to play
 
-1. Drag a line on the grid, or pick its two ends. The arrow keys and Enter work too.
-2. Type a word or pick tiles, and lay the beam. If you're stuck, ask a neighbor for a word.
+Build from the stones up to every star, so that no beam can move. The page also calls the stars roof
+points.
+
+1. Mark a line by dragging on the grid, or by picking its two ends. The arrow keys and Enter work too.
+2. Type a word or pick tiles, and lay the beam. If you can't think of one, ask a neighbor for a word.
 3. When there's a beam on every star, raise the frame. If anything can move, it folds, and you can
-   wind the fold back and forth to see where a brace should go.
+   wind the fold back and forth to see where a brace should go. If it stands on few enough letters, it
+   wins a blue ribbon.
 
-To plan a shape before spelling it, press "Keep this line" for each of its lines, and then "Try the
-sketch". Pick a line from the sketch's list to spell it. Point at an entry, focus it or rest a finger
-on it, to pick out its line or beam in the picture.
-
-Pinch to look closer. That leaves the word, and the marked line or the one end of it, as they were
-before the first finger touched.
+You can plan a shape in chalk before you spell it, and that's called the sketch. Press "Keep this line"
+for each of its lines, and then "Try the sketch" to hold a trial of it. Pick a line from the sketch's
+list to spell it. Point at an entry in a list, focus it or rest a finger on it, to pick out its line or
+beam in the picture.
 
 If you're a letter short, press "Trade a tile", and choose a tile to give and a letter to get.
 
-A frame that stands on few enough letters wins a blue ribbon. Frames, sketches, trades, ribbons and
-the chosen building are kept in the browser, and shared by its tabs. Each building has one Undo for
-its beams, its sketch and its trade, which lasts until the page is reloaded, or another tab changes
-any of them.
-
 ## The rules
+
+The rules in bold must always hold, whatever else is changed.
+
+### Beams
 
 - A beam is a listed word of 3 to 7 letters, and reads from left to right or straight down. It can't
   lie wholly along one beam that's already there.
 - Beams join where they have the same letter in the same square, and nowhere else. A peg swivels, so
   two beams in a line need two shared squares to be stiff. A stone pegs any beam that lies on it.
+- Each letter comes out of the pile once. Taking a beam down gives back those that it alone used.
 - "Take back a letter" takes back the last letter that isn't already in a beam, and any after it. If
   the word is longer than its line, or no line is marked, it takes back just the last letter.
-- Each letter comes out of the pile once. Taking a beam down gives back those that it alone used.
-- A frame fails if it can really move, and that motion is shown. One that can only *begin* to move,
-  like two beams pulled straight between stones, is called taut, and stands.
+- **Pinching to look closer changes nothing that's marked or spelled.** The word, and the marked line or
+  the one end of it, are left as they were before the first finger touched.
+
+### Verdicts
+
+A frame is *braced* if it can't even begin to move, like a triangle on two stones. A part of a frame is
+*stuck* if it can begin to move, but can't go on without pulling a peg apart. Two beams that are pulled
+straight between two stones are stuck, because their joint can't sag unless they stretch. A frame is
+*taut* if it isn't braced, but would be if its stuck parts were solid. A part that can really move is
+*loose*.
+
+- A braced or taut frame stands, and a frame with a loose part folds. **A frame or sketch that can't
+  move is never shown to fold, and one that can move never stands.**
 - A frame that the page can neither prove to stand nor find a motion for is "too close to call". It
   doesn't fail, it isn't recorded as raised, and the player is asked for another brace.
-- As they fold, beams pass in front of each other and of the stones, and stop at the grass. Loose parts
-  keep falling until they come to rest, or the fold's time is up.
+- **A fold shows only a motion that the frame really allows, and ends with no beam left in midair
+  that's held by nothing.** Beams pass in front of each other and of the stones, and stop at the grass.
+  Loose parts keep falling until they come to rest, or the fold's time is up.
 
-**The sketch**
+### The sketch
 
-- A kept line has no word, and takes nothing from the pile. It's refused if it lies wholly along one
-  kept line or one beam, or would leave more than 12. It replaces the kept lines that it wholly covers.
+- **Chalk holds nothing up and wins nothing. No sketch or trial changes the pile, a raised frame's
+  verdict, or an award.**
+- A kept line has no word. It's refused if it lies wholly along one kept line or one beam, or would leave
+  more than 12. It replaces the kept lines that it wholly covers.
 - A kept line is *open* unless it lies wholly along one beam. Only open lines are drawn, tried and
   looked ahead to. "Take all down" leaves the sketch.
 - A trial judges the beams and the open lines together, pegged in every shared square and on stones,
-  whether or not they reach the stars. It doesn't ask whether there are words for them. The parts that
-  moved stay marked until a beam or an open line changes, or something else is tried or raised.
-- While lines are open, a neighbor offers up to six words for the marked line, and only those after
-  which every line that's still open can be spelled. After two seconds he offers what he has found, or
-  says that he isn't sure. With no line open, he offers up to six of the words that fit.
+  whether or not they reach the stars. It doesn't ask whether there are words for them. **If you spell
+  just those lines, in any order, the frame gets the trial's verdict, on the letters that it stated.**
+- The parts that moved stay marked until a beam or an open line changes, or something else is tried or
+  raised. After a raising, only the beams count.
+- **A hint never leads to a dead end, and a neighbor never calls something impossible on a guess.** While
+  lines are open, he offers up to six words for the marked line, after each of which every line that's
+  still open can be spelled. After two seconds he offers what he has found, or says that he isn't sure.
+  With no line open, he offers up to six of the words that fit.
 
-**The trade**
+### The trade
 
-- Each building has one trade: a tile that's left in its pile, for any other letter from A to Z. A
-  tile that's in a beam can't be given.
+- **A building has one trade at most, and its pile always has as many tiles as the neighbors brought.** A
+  tile that's left in the pile can be given for any other letter from A to Z. One that's in a beam can't.
+- **A trade changes no beam, no other building, no sketch, and no award that's already won.**
 - The pile stays in alphabetical order. The new tile is marked, and is otherwise like any other. Of
   several tiles with its letter, it's the last to be used up.
 - "Trade back" restores the neighbors' pile, and allows another trade. It's refused while every tile
@@ -91,31 +118,21 @@ any of them.
 - If two tabs act in the same instant, a trade that would take a tile from the other's new beam isn't
   made, and a beam that needs a tile which the other has just traded away isn't laid.
 
-These must always hold:
+### Saving and Undo
 
-1. Chalk holds nothing up and wins nothing. No sketch or trial changes the pile, a raised frame's
-   verdict, or an award.
-2. A trial tells the truth. Spell just those lines, in any order, and the frame gets the same verdict,
-   on the letters stated.
-3. A hint never leads to a dead end, and a neighbor never calls something impossible on a guess.
-4. A building has one trade at most, and its pile always has as many tiles as the neighbors brought.
-5. A trade changes no beam, no other building, no sketch, and no award that's already won.
-6. For a player who never trades, every answer is as it was before there were trades.
-7. A frame or sketch that can't move is never shown to fold, and one that can move never stands.
-8. A fold shows only a motion that the frame really allows, and ends with no beam left in midair
-   that's held by nothing.
-9. Looking closer changes nothing that's marked or spelled.
-
-The list has about 16,000 words and was written for this page, so it lacks some real ones. To add
-one, put its stem in a file in site/src/words/. Removing a word drops it from saved frames too.
+- Frames, sketches, trades, ribbons and the chosen building are saved in the browser, and shared by its
+  tabs.
+- Each building has one Undo for its beams, its sketch and its trade. It lasts until the page is
+  reloaded, or another tab changes any of them.
 
 ## What's proved
 
-The proofs are about the rules. That the buttons use the right rule, that the picture shows its answer,
+Stet proves the claims that are written in the code, for every input, where a test only tries some. The
+proofs are about the rules. That the buttons use the right rule, that the picture shows its answer,
 and that beams and sketches come back from a save as they went in, are only tested. So is counting the
 tiles of a letter that are left in the pile, where a slip could refuse a fair trade.
 
-**Beams and pegs**
+### Beams and pegs
 
 - A beam is accepted exactly when it's a listed word, has the same letter as each beam that it
   crosses, doesn't lie wholly along one that's there, and the pile has a letter for each empty square
@@ -123,7 +140,7 @@ tiles of a letter that are left in the pile, where a slip could refuse a fair tr
 - There's a peg wherever two beams share a square, or a beam lies on a stone, and there are no others
   (pegs.stet). In a frame that's judged, each joins the same letter in both beams (judgment.stet).
 
-**Sketches and trials**
+### Sketches and trials
 
 - A line is kept exactly when it's 3 to 7 squares long, lies wholly along no kept line and no beam,
   and leaves at most 12. It replaces just the lines that it covers. A kept line is open exactly when
@@ -134,7 +151,7 @@ tiles of a letter that are left in the pile, where a slip could refuse a fair tr
   and uses the letters that the trial counted, whatever its words and their order (trial.stet). So a
   trial is right or wrong exactly when the raising would be. Counting its stars is only tested.
 
-**Trades**
+### Trades
 
 - A trade is accepted exactly when the pile has had none, the letters differ, and a tile with the
   given letter is left. The pile is then in order, and is the neighbors' but for that one tile. So it
@@ -146,7 +163,9 @@ tiles of a letter that are left in the pile, where a slip could refuse a fair tr
 - Saving a trade changes no other building, no sketch and no award, and saving anything else changes no
   trade (progress.stet). That it leaves the building's own beams as they were is only tested.
 
-**A frame only stands with a proof** (verdict.stet). It's worked out exactly, in whole numbers.
+### Frames that stand
+
+A frame only stands with a proof, which is worked out exactly, in whole numbers (verdict.stet).
 
 - A braced frame can't even begin to move without pulling a peg apart (bracing.stet).
 - A taut frame is braced once its stuck parts are treated as solid. Each such part is stuck by its own
@@ -158,7 +177,7 @@ These proofs stop at the equations for the pegs, and are stated for whole number
 to real numbers, and that a frame then can't really move, is the usual theory, and isn't proved here.
 Nor is it proved that a frame which can't move stands, or that one which can is shown to fold.
 
-**From the verdict to the page**
+### From the verdict to the page
 
 - A frame is judged exactly when it has a beam on every roof point, and it's judged with exactly its
   own beams and pegs, on its building's stones (judgment.stet).
@@ -185,24 +204,47 @@ open, have all been laid on a copy of the frame by the proved rules (hints.stet)
 
 ## What's only tested
 
-- **That a frame gets a verdict at all.** Stuck parts and motions are found by searches, and a miss
-  makes a frame too close to call. That happens to none of the 3,000 random frames that the tests try.
-  It can happen to a part that would stall but for a joint in one strut, or whose numbers grow too
-  large. The tests also build frames that must sway, and frames that must stand with triangles added.
-- **That a frame which can't move is never failed, and a fold only moves loose beams.** A stuck part
-  gives a hair within that trillionth of a square, and a taut line can magnify it. So parts are first
-  held still if they're proved stuck, or don't give when they're leaned on, alone or with the beams
-  that bear on them. So are tight hinges, if their part still gives once they are.
-- **That a fold ends at rest or after eight seconds, with nothing in midair.** Beams that jam a fold are
-  kept from turning for a moment, while the rest goes on. The tests look at the ends of over 200 folds.
-- **That a neighbor finds the good words, and is right when he says that there are none.** He only says
-  so after a search that has tried everything. The tests compare his advice with trying every word, on
-  240 small sketches, and follow his hints in random orders to the end of every building.
-- That a fold stays above ground, and that every building can be raised within par.
-- The word list's endings and lengths, the hints with no line open, saving, Undo, pinching, taking back
-  a letter and everything that's drawn. The tests read every building's pegs back from the picture.
-  They also leave out each beam that the roof points can spare, and read back that the fold keeps its
-  pegs together and its beams whole.
+- **That a frame gets a verdict at all is only tested.** Stuck parts and motions are found by searches,
+  and a miss makes a frame too close to call. That happens to none of the 3,000 random frames that the
+  tests try. It can happen to a part that would be proved stuck but for a joint in one strut, or whose
+  numbers grow too large. The tests also build frames that must sway, and frames that must stand with
+  triangles added.
+- **That a frame which can't move is never failed, and a fold only moves loose beams, is only tested.** A
+  stuck part gives a hair within that trillionth of a square, and a taut line can magnify it. So parts are
+  first held still if they're proved stuck, or don't give when they're leaned on, alone or with the beams
+  that bear on them. So are joints that are pulled tight, if their part still gives once they are.
+- **That a fold ends at rest or after eight seconds, with nothing in midair, is only tested.** Beams that
+  jam a fold are kept from turning for a moment, while the rest goes on. The tests look at the ends of
+  over 200 folds.
+- **That a neighbor finds the good words, and is right when he says that there are none, is only tested.**
+  He only says so after a search that has tried everything. The tests compare his advice with trying
+  every word, on 240 small sketches, and follow his hints in random orders to the end of every building.
+- The tests also check that a fold stays above ground, and that every building's ribbon can be won.
+- They check the word list's endings and lengths, the hints with no line open, saving, Undo, pinching,
+  taking back a letter and everything that's drawn. They read every building's pegs back from the
+  picture. They also leave out each beam that the roof points can spare, and read back that the fold
+  keeps its pegs together and its beams whole.
+
+## Limits
+
+- **The word list lacks some real words, and has the odd false form, such as BIDDED.** It has about
+  16,000 words, which are made from the stems in site/src/words/. To add a word, put its stem in one of
+  those files. Removing a word drops it from saved frames too.
+- **A rare frame is "Too close to call",** if the page can neither prove that it stands nor find a
+  motion. Nearly all such frames can't move, like the Bank Barn in raising.tests. A very few can, if
+  several joints stay pulled straight as they go, like this sketch of the Covered Bridge: A2 D2, C7 H7,
+  C7 C2, C4 F7, C3 G3, F7 F5, F5 F3, G7 I5, G3 K3, H7 K7, I5 K3 and K7 K2.
+- **A fold is checked to a trillionth of a square,** in floating point, and not exactly. So it isn't
+  proved that a frame which can't move is never shown to fold, though no such frame is known.
+- **A fold shows one way of falling,** which may not move every loose beam. A joint that starts out
+  pulled tight stays stiff, even if it could bend later on.
+- **A fold lasts eight seconds at most,** so a part that's toppling slowly may stop short of the grass.
+- **A neighbor may be unsure** of a sketch that's very crowded, or takes nearly the whole pile. He
+  thinks in a worker, so he's also unsure if the browser can't load one.
+- **An older build of the page drops the trades when it saves,** as from a tab that was left open. A
+  beam that needed the new tile is then left out.
+- **A change can be lost, with no message,** if two tabs save in the same instant. A save that can't be
+  read starts the game afresh.
 
 ## The code
 
