@@ -66,3 +66,14 @@ test "clicking and typing at random breaks nothing" {
   tab.run_random_steps(120)
   expect tab.texts(css("h1")) == ["Raise a Barn of Words"]
 }
+
+test "the README's first building goes just as it's told" {
+  tab = open_tab("/")
+  expect steps.raise(tab) == "It folds!"
+  tab.click("Back to work")
+  steps.mark(tab, "F5 H3")
+  tab.type("Word", "AIR")
+  tab.click("Lay beam")
+  expect pile(tab) == "EHLNOORST" and steps.raise(tab) == "It holds!"
+  expect tab.texts(css(".score")) == ["14 letters. That wins the blue ribbon!"]
+}

@@ -115,3 +115,14 @@ test "a neighbor suggests what fits, or says that nothing does" {
   tab.click("BELOW")
   expect drawn(tab) == "BOARDSTRAWBEAMSBELOW"
 }
+
+test "a tile needs a line, but a word can be typed and taken back without one" {
+  tab = open_tab("/")
+  tab.click("Hen Coop")
+  tab.click(css(".tile", text: "S"))
+  expect guidance(tab) == "Mark a line on the grid first." and tab.value("Word") == ""
+  expect tab.texts(css(".left")) == ["16 of 16 left"]
+  tab.type("Word", "so-il!")
+  tab.click("Take back a letter")
+  expect tab.value("Word") == "SOI"
+}

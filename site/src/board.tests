@@ -96,6 +96,24 @@ test "a pinch on the grid leaves the marked line and its word" {
   expect tab.is_visible("Take down SOIL C1 F4")
 }
 
+test "a pinch leaves a line's first end, and a tap still finishes the line" {
+  set_time_limit(120s)
+  tab = open_hen_coop_on_phone()
+  touch(tab, "C1")
+  tab.finger_up()
+  touch(tab, "C4")
+  touch(tab, "G5", finger: 2)
+  slide(tab, "B5")
+  tab.finger_up()
+  tab.finger_up(finger: 2)
+  expect guidance(tab) == "Now pick the beam's other end."
+  touch(tab, "F4")
+  tab.finger_up()
+  pick(tab, "SOIL")
+  tab.tap("Lay beam")
+  expect tab.is_visible("Take down SOIL C1 F4")
+}
+
 // All that shows of the beam that's being marked and spelled.
 fn draft_in(tab: BrowserTab) -> List<Text?> {
   marks = [".start", ".chalk rect"].map(mark => {

@@ -163,3 +163,46 @@ test "another tab's chalk doesn't stop a raising, or take its ribbon" {
   expect tab.is_visible("It holds!") and tab.is_visible("Woodshed, blue ribbon")
   expect chalked(other) == "A8 C8"
 }
+
+test "a raising's loose beams stay marked while lines are kept, until something is tried" {
+  tab = open_tab("/")
+  expect steps.raise(tab) == "It folds!"
+  tab.click("Back to work")
+  expect tab.count(css(".beam.loose")) == 3
+  keep(tab, "F5 H3")
+  expect tab.count(css(".beam.loose")) == 3
+  expect try_sketch(tab)[0] == "It would hold"
+  tab.click("Back to work")
+  expect tab.count(css(".loose")) == 0
+}
+
+test "a trial's loose parts stay marked through a trade, until another line is kept" {
+  tab = open_tab("/")
+  keep(tab, "D3 H3")
+  expect try_sketch(tab)[0] == "It would fold"
+  tab.click("Back to work")
+  expect tab.count(css(".beam.loose")) == 3 and tab.count(css(".sketched.loose")) == 1
+  steps.trade(tab, "H", "M")
+  expect tab.count(css(".beam.loose")) == 3 and tab.count(css(".sketched.loose")) == 1
+  keep(tab, "A8 C8")
+  expect tab.count(css(".loose")) == 0
+}
+
+test "one line between two posts would hold a frame that sways beside a taut line" {
+  set_time_limit(120s)
+  tab = open_tab("/")
+  tab.click("Stable")
+  steps.lay(tab, "PORCHES C7 C1, PYLON C7 G7, YIELDED D7 D1, DAB D1 F1, CLAUSE C4 H4, SET G4 I4")
+  steps.lay(tab, "BARING F1 K1")
+  keep(tab, "C7 E5")
+  expect try_sketch(tab)
+    == ["It would hold", "3 of 3 stars, and 30 letters. That's over the ribbon's 21."]
+}
+
+test "a trial shows the stars unless it folds, and then shows where the frame was" {
+  (line, stars, outlines) = each(("F5 H3", 2, 0), ("D3 H3", 0, 4))
+  tab = open_tab("/")
+  keep(tab, line)
+  _ = try_sketch(tab)
+  expect tab.count(css(".roof-point.reached")) == stars and tab.count(css(".as-laid")) == outlines
+}

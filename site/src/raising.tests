@@ -152,6 +152,18 @@ test "a fold goes on until a beam that's pegged to nothing lies on the grass" {
   }
 }
 
+test "a slow topple is cut off after eight seconds, just short of the grass" {
+  tab = open_tab("/")
+  tab.click("Hen Coop")
+  steps.lay(tab, "AUDIO F4 J8, INSPECT I7 I1")
+  expect steps.raise(tab) == "It folds!"
+  expect tab.is_visible("“A frame has to be pegged to at least two stones.”")
+  slider = "Wind the fold back and forth"
+  expect tab.attribute(slider, "min") == "0" and tab.attribute(slider, "max") == "479"
+  tab.type(slider, "479")
+  expect (760.0 - drawn_at(tab, "INSPECT", "I7").y).is_near(67.0, 5.0)
+}
+
 test "a frame can't be raised until it reaches every roof point" {
   tab = open_tab("/")
   tab.click("Take down STRAW H5 H1")

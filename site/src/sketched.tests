@@ -126,3 +126,18 @@ test "a line can be kept, marked and rubbed out by keyboard alone" {
   tab.press_in("Rub out F5 H3", "enter")
   expect kept(tab) == ""
 }
+
+test "keeping a line drops its word, unless the line is refused" {
+  tab = open_tab("/")
+  steps.mark(tab, "F5 H3")
+  tab.type("Word", "AIR")
+  tab.click("Keep this line")
+  expect kept(tab) == "F5 H3" and drawn(tab) == "BOARDSTRAWBEAMS" and tab.value("Word") == ""
+  expect tab.texts(css(".left")) == ["10 of 23 left"]
+
+  steps.mark(tab, "D4 D2")
+  tab.type("Word", "OAR")
+  tab.click("Keep this line")
+  expect guidance(tab) == "There's already a beam along that line." and kept(tab) == "F5 H3"
+  expect tab.count(css(".refused")) == 1 and tab.value("Word") == "OAR"
+}

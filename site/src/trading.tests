@@ -229,3 +229,40 @@ test "with every tile in a beam, there's nothing to give" {
   tab.click("Trade a tile")
   expect pile(tab) == "" and tab.is_visible("Every tile is in a beam. Take one down first.")
 }
+
+test "a refusal to trade back doesn't fault the line, and goes at the next thing that's done" {
+  refusal = "There's no B left to give back. Take down a beam that has one."
+  tab = hen_coop()
+  trade(tab, "U", "B")
+  lay(tab, "BARN C1 F4")
+  mark(tab, "F4 I1")
+  tab.type("Word", "NEST")
+  tab.click("Trade back")
+  expect guidance(tab) == refusal and tab.value("Word") == "NEST"
+  expect tab.count(css(".refused")) == 0
+
+  tab.click("Take back a letter")
+  expect tab.value("Word") == "NES"
+  expect guidance(tab) == "4 letters, sloping down. Type the word, or pick tiles."
+
+  tab.type("Word", "NEST")
+  expect guidance(tab).starts_with("4 letters")
+  tab.click("Trade back")
+  expect guidance(tab) == refusal
+  tab.click("Lay beam")
+  expect drawn(tab) == "BARNNEST" and guidance(tab).starts_with("Drag on the grid")
+}
+
+test "under a refusal to trade back, only a wrong word that fills its line is drawn as refused" {
+  (word, is_refused) = each(("NESS", true), ("NES", false))
+  tab = hen_coop()
+  trade(tab, "U", "B")
+  lay(tab, "BARN C1 F4")
+  mark(tab, "F4 I1")
+  tab.type("Word", word)
+  tab.click("Lay beam")
+  expect tab.count(css(".refused")) == 1
+  tab.click("Trade back")
+  expect guidance(tab).starts_with("There's no B left to give back.")
+  expect (tab.count(css(".refused")) == 1) == is_refused
+}
