@@ -2,7 +2,7 @@
 //
 // A beam's motion at an instant has three rates: it slides across, it slides down and it turns. So
 // a frame's motion is a list with three numbers for each beam, and each peg is two equations.
-import ./equations { Numbers, combine, total }
+import ./equations { Numbers, TooLarge, combine, total }
 import ./grid { Square }
 import ./pegs { Peg }
 
@@ -44,6 +44,11 @@ pub fn is_braced(beam_count: Size, joints: [Peg]) -> Bool {
   claim if result { cannot_begin(beam_count, joints) }
 
   equations.force_zero(rate_rows(beam_count, joints), 3 * beam_count)
+}
+
+// The ways in which a frame can begin to move. Any rates that keep its pegs are a mix of these.
+pub fn ways_to_begin(beam_count: Size, joints: [Peg]) -> List<List<Int>> fails TooLarge {
+  equations.solutions(rate_rows(beam_count, joints), 3 * beam_count)
 }
 
 // What the pegs say about the rates.

@@ -4,8 +4,8 @@
 // magnify that into what looks like a fold. Or the search loses its way in that hair, and misses a
 // real fold. So such a part is held still while a motion is looked for. That never helps a frame to
 // stand.
-import ./bracing { rate_rows }
-import ./equations { TooLarge, solutions }
+import ./bracing { ways_to_begin }
+import ./equations { TooLarge }
 import ./hinges { Body, Piece, is_stiff }
 import ./locking
 import ./pegs { Peg }
@@ -48,7 +48,7 @@ fn gives(pieces: [Piece], linkage: Linkage) -> Bool {
 // other.
 fn tight_hinges(pieces: [Piece], linkage: Linkage) -> List<Part> fails TooLarge {
   alone = skeleton(pieces, linkage)
-  ways = solutions(rate_rows(alone.lines.size, alone.joints), 3 * alone.lines.size)
+  ways = ways_to_begin(alone.lines.size, alone.joints)
   open_ways = locking.open_ways(alone.lines.size, alone.joints)
   alone.joints
     .filter(peg => is_stiff(peg, open_ways) and not is_stiff(peg, ways))

@@ -18,13 +18,14 @@ const poses_between_releases = 10
 // A frame that's perfectly balanced would stand for ever, so a gust blows for the first second.
 const gust = Placement { shift: Point { x: 0.0006 }, turn: 0.0001 }
 
-// Given one way in which a frame can move, returns the way that it falls.
-pub fn fall(sway: Motion, welded: Linkage) -> Motion {
+// Given one way in which a frame can move, returns the way that it falls. `steadied` is that frame
+// with its stuck parts and its doubtful ones held still.
+pub fn fall(sway: Motion, steadied: Linkage) -> Motion {
   claim identical(result.linkage, sway.linkage)
 
   // If the gust doesn't find the way down, the start of the sway may.
   for head_start in [1, min(4, sway.poses.size)] {
-    poses = tumble(welded, sway.poses[..head_start])
+    poses = tumble(steadied, sway.poses[..head_start])
     if Motion.checked(sway.linkage, poses) is some(motion) { return motion }
   }
 

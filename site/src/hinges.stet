@@ -4,7 +4,7 @@
 // piece's pegs turn in the same proportions, or else not at all. They can also carry a stress,
 // which is to say that they can pull against each other with no load on the frame.
 import graph { UnionFind }
-import ./bracing { rate_rows }
+import ./bracing { rate_rows, ways_to_begin }
 import ./equations { TooLarge, blend, dot, solutions }
 import ./pegs { Peg }
 
@@ -34,7 +34,7 @@ pub fn suspects(beam_count: Size, joints: [Peg], ways: [List<Int>]) -> Set<Piece
 // With no stress, the hinges' equations are independent, so a frame that can begin to move can go
 // on. It answers false if it isn't sure.
 pub fn is_free(beam_count: Size, joints: [Peg]) -> Bool {
-  ways = solutions(rate_rows(beam_count, joints), 3 * beam_count) catch _ { return false }
+  ways = ways_to_begin(beam_count, joints) catch _ { return false }
   not ways.is_empty() and (stresses(beam_count, joints).is_empty() catch _ { false })
 }
 
@@ -99,7 +99,7 @@ fn only_hangs(body: Body, hinges: [Peg]) -> Bool {
 // A peg that doesn't turn may only be at the end of its swing, and then it turns once the other
 // hinges are left out.
 fn braced_pieces(beam_count: Size, joints: [Peg]) -> List<Piece> fails TooLarge {
-  ways = solutions(rate_rows(beam_count, joints), 3 * beam_count)
+  ways = ways_to_begin(beam_count, joints)
   stiff = joints.filter(peg => is_stiff(peg, ways))
   if stiff.size == joints.size { joined_by(joints) } else { braced_pieces(beam_count, stiff) }
 }

@@ -4,7 +4,7 @@ import ./helpers
 fn suspects_in(shape: Str, stones: Str) -> List<Text> {
   linkage = helpers.linkage(shape, stones)
   count = linkage.lines.size
-  suspects(count, linkage.joints, solutions(rate_rows(count, linkage.joints), 3 * count))
+  suspects(count, linkage.joints, ways_to_begin(count, linkage.joints))
     .keys()
     .map(piece => piece.map(body => body.map(beam => "{beam}") else "-").join(""))
 }

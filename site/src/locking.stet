@@ -83,9 +83,8 @@ pub fn is_locked(beam_count: Size, joints: [Peg]) -> Bool fails TooLarge {
 
 // Any way of beginning to move that could go on is a mix of these rates.
 pub fn open_ways(beam_count: Size, joints: [Peg]) -> List<List<Int>> fails TooLarge {
-  width = 3 * beam_count
-  ways = equations.solutions(rate_rows(beam_count, joints), width)
-  quadratics.survivors(ways, pull_rows(beam_count, joints), width)
+  ways = bracing.ways_to_begin(beam_count, joints)
+  quadratics.survivors(ways, pull_rows(beam_count, joints), 3 * beam_count)
 }
 
 // What the pegs say about the pulls, however the rates change.

@@ -69,7 +69,7 @@ pub fn stalls(beam_count: Size, joints: [Peg]) -> Bool {
 // Proposes the terms of a motion that comes to a stop.
 fn follow(beam_count: Size, joints: [Peg]) -> List<Term>? fails TooLarge {
   width = 3 * beam_count
-  [way] = solutions(rate_rows(beam_count, joints), width) else return none
+  [way] = bracing.ways_to_begin(beam_count, joints) else return none
 
   // A later term could have any amount of the first way in it, which would only change the timing.
   // Leaving the slowest beam's turn out of them all keeps the numbers small.

@@ -19,14 +19,15 @@ pub type Lean = full | as_far_as_it_goes
 // either way. So each lean is tried a few times, with a different shake to break the tie.
 const shakes = 3
 
-// The search moves the welded frame, and its answer is checked against the frame as it was laid.
-pub fn find(linkage: Linkage, welded: Linkage, lean: Lean) -> Motion? {
+// The search moves the `steadied` frame, in which the stuck parts and the doubtful ones are held
+// still. Its answer is checked against the frame as it was laid.
+pub fn find(linkage: Linkage, steadied: Linkage, lean: Lean) -> Motion? {
   claim if result is some(motion) { identical(motion.linkage, linkage) }
 
   for shake in 0..=shakes {
     for beam in 0..linkage.lines.size {
       for turn in [full_lean, -full_lean] {
-        if lean_on(linkage, welded, beam, turn, shake, lean) is some(motion) { return motion }
+        if lean_on(linkage, steadied, beam, turn, shake, lean) is some(motion) { return motion }
       }
     }
   }
@@ -37,7 +38,7 @@ pub fn find(linkage: Linkage, welded: Linkage, lean: Lean) -> Motion? {
 // Turns one beam a little at a time, and lets the rest of the frame follow.
 fn lean_on(
   linkage: Linkage,
-  welded: Linkage,
+  steadied: Linkage,
   beam: Int,
   turn: F64,
   shake: Int,
@@ -49,7 +50,7 @@ fn lean_on(
   for step in 1..=steps {
     guess = if step == 1 and shake > 0 { shaken(linkage, shake) } else { poses[step - 1] }
     eased = (F64(step) / F64(steps) * pi / 2.0).sin()
-    pose = settle(welded, guess, Demand { turns: [(beam, turn * eased)] }) else break
+    pose = settle(steadied, guess, Demand { turns: [(beam, turn * eased)] }) else break
     if linkage.most_travel(poses[step - 1], pose) > longest_step { break }
     poses.push(pose)
   }

@@ -105,7 +105,7 @@ fn find_locked(part: Part, linkage: Linkage) -> Part? fails TooLarge {
 // Looks within a part for one that stalls.
 fn find_stalled(part: Part, linkage: Linkage) -> Part? fails TooLarge {
   (beam_count, joints) = (linkage.lines.size, part.alone(linkage))
-  ways = equations.solutions(bracing.rate_rows(beam_count, joints), 3 * beam_count)
+  ways = bracing.ways_to_begin(beam_count, joints)
   if ways.is_empty() { return none }
 
   own = joints.filter(peg => part.has(peg.beam) and part.has(peg.other))
