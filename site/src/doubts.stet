@@ -6,39 +6,42 @@
 // stand.
 import ./bracing { ways_to_begin }
 import ./equations { TooLarge }
-import ./hinges { Body, Piece, is_stiff }
+import ./hinges { is_stiff }
 import ./locking
+import ./parts { Body, Part, number_of }
 import ./pegs { Peg }
 import ./pose { Linkage }
+import ./stresses { Stresses }
 import ./sway
-import ./welding { Part, Welded }
+import ./welding { Welded }
 
 pub fn held_still(take linkage: Linkage) -> Linkage {
-  while find_doubtful(linkage) is some(parts) {
-    linkage = Welded.of(with_welds(linkage, parts)).linkage()
+  while find_doubtful(linkage) is some(held) {
+    linkage = Welded.of(with_welds(linkage, held)).linkage()
   }
 
   linkage
 }
 
-fn with_welds(take linkage: Linkage, parts: [Part]) -> Linkage {
-  linkage.joints.append(parts.flat_map(part => part.welds(linkage)))
+fn with_welds(take linkage: Linkage, held: [Part]) -> Linkage {
+  linkage.joints.append(held.flat_map(part => part.welds(linkage)))
   linkage
 }
 
 // Pieces can only be stuck if they share a stress, so each such set is leaned on by itself.
 fn find_doubtful(linkage: Linkage) -> List<Part>? {
-  stressed = stressed_sets(linkage) catch _ { return none }
-  for pieces in stressed {
+  stressed = Stresses.of(linkage.lines.size, linkage.joints).all() catch _ { return none }
+  for stress in stressed {
+    pieces = stress.pieces
     tight = tight_hinges(pieces, linkage) catch _ { [] }
     if not tight.is_empty() and gives(pieces, with_welds(copy linkage, tight)) { return tight }
-    if not gives(pieces, linkage) { return [Part.of(pieces.flatten())] }
+    if not gives(pieces, linkage) { return [stress.part()] }
   }
 
   none
 }
 
-fn gives(pieces: [Piece], linkage: Linkage) -> Bool {
+fn gives(pieces: [Part], linkage: Linkage) -> Bool {
   alone = skeleton(pieces, linkage)
   sway.find(alone, alone, :full) is not none
 }
@@ -46,7 +49,7 @@ fn gives(pieces: [Piece], linkage: Linkage) -> Bool {
 // The hinges that can begin to turn, but not in any way that could go on. They may stay pulled
 // tight all the while that the other hinges turn. Each is given as one of its sides, seen from the
 // other.
-fn tight_hinges(pieces: [Piece], linkage: Linkage) -> List<Part> fails TooLarge {
+fn tight_hinges(pieces: [Part], linkage: Linkage) -> List<Part> fails TooLarge {
   alone = skeleton(pieces, linkage)
   ways = ways_to_begin(alone.lines.size, alone.joints)
   open_ways = locking.open_ways(alone.lines.size, alone.joints)
@@ -55,22 +58,9 @@ fn tight_hinges(pieces: [Piece], linkage: Linkage) -> List<Part> fails TooLarge 
     .map(peg => Part.of([first_body(peg.other, pieces), first_body(peg.beam, pieces)]))
 }
 
-// Two stresses can be mixed into a third, which shows when a piece that they share is left out.
-fn stressed_sets(linkage: Linkage) -> Set<List<Piece>> fails TooLarge {
-  var sets = hinges.stresses(linkage.lines.size, linkage.joints)
-  shared = sets.flatten().filter(piece => sets.count(pieces => pieces.has(piece)) > 1)
-  for piece in Set.of(shared) {
-    others = linkage.joints.filter(peg => not piece.has(peg.beam) and not piece.has(peg.other))
-    sets.append(hinges.stresses(linkage.lines.size, others))
-  }
-
-  wider = hinges.wider_stresses(linkage.lines.size, linkage.joints) catch _ { [] }
-  Set.of(sets + wider)
-}
-
 // The ground stands in for the first piece, and one beam for each of the others.
-fn skeleton(pieces: [Piece], linkage: Linkage) -> Linkage {
-  beams = pieces[1..].filter_map(piece => piece[0])
+fn skeleton(pieces: [Part], linkage: Linkage) -> Linkage {
+  beams = pieces[1..].filter_map(piece => piece.base)
   var joints = List<Peg>()
   for peg in linkage.joints {
     a = place_of(peg.beam, pieces) else continue
@@ -84,6 +74,6 @@ fn skeleton(pieces: [Piece], linkage: Linkage) -> Linkage {
 }
 
 // The first body of the piece that a skeleton's beam, or its ground, stands in for.
-fn first_body(stand_in: Body, pieces: [Piece]) -> Body { pieces[(stand_in else -1) + 1][0] }
+fn first_body(stand_in: Body, pieces: [Part]) -> Body { pieces[number_of(stand_in)].base }
 
-fn place_of(body: Body, pieces: [Piece]) -> Int? { pieces.find_where(piece => piece.has(body)) }
+fn place_of(body: Body, pieces: [Part]) -> Int? { pieces.find_where(piece => piece.has(body)) }

@@ -29,9 +29,9 @@ test "a part doesn't give just by swinging as a whole" {
 test "a stuck part is leaned on by itself, apart from the other stresses that pass through it" {
   shape = "E2 K2, A7 E7, E7 E1, E6 G4, G4 I2, E1 G1, G1 I1, F6 J2, D8 F6"
   linkage = helpers.linkage(shape, "I1 K2 A7")
-  stuck = stressed_sets(linkage)
-    .keys()
-    .filter(pieces => Part.of(pieces.flatten()) == Part { base: none, beams: [0, 1, 2, 5, 6] })
-  expect stuck.map(pieces => gives(pieces, linkage)) == [false]
+  stuck = Stresses.of(9, linkage.joints)
+    .all()
+    .filter(stress => stress.part() == Part { base: none, beams: [0, 1, 2, 5, 6] })
+  expect stuck.map(stress => gives(stress.pieces, linkage)) == [false]
   expect bracing.is_braced(9, held_still(linkage).joints)
 }

@@ -1,12 +1,12 @@
 // Whether a frame stands when the ropes are let go.
 import ./bracing
+import ./doubts
 import ./fold
-import ./hinges
 import ./motion { Motion }
 import ./pose { Linkage }
+import ./stresses
 import ./sway { Lean }
 import ./welding { Welded }
-import ./doubts
 
 pub type Verdict =
   | braced
@@ -38,7 +38,7 @@ pub fn judge(linkage: Linkage) -> Verdict {
 
   steadied = doubts.held_still(welded.linkage())
   for lean in Lean.all {
-    if lean != :full and not hinges.is_free(linkage.lines.size, steadied.joints) { continue }
+    if lean != :full and not stresses.is_free(linkage.lines.size, steadied.joints) { continue }
     if sway.find(linkage, steadied, lean) is some(first_give) {
       return :loose(fold.fall(first_give, steadied))
     }

@@ -324,7 +324,7 @@ test "every random frame gets a verdict, and no taut one gives to a plain search
     expect verdict is not :unsure
     if verdict is :taut(_) {
       expect sway.find(linkage, linkage, :full) is none
-      expect not hinges.is_free(lines.size, linkage.joints)
+      expect not stresses.is_free(lines.size, linkage.joints)
       taut += 1
     }
   }

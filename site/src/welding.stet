@@ -4,14 +4,13 @@
 // keep a search for a motion away from the taut parts, where it would stall.
 import ./bracing
 import ./equations { TooLarge }
-import ./hinges { Body }
+import ./hinges
 import ./locking
+import ./parts { Part, all_of }
 import ./pegs { Peg }
 import ./pose { Linkage }
 import ./stalling
-
-// Some beams, as seen from another beam, or from the ground if there's no `base`.
-pub data Part { base: Int?, beams: List<Int> } where not (base is some(beam) and beams.has(beam))
+import ./stresses { Stress, Stresses }
 
 // A part, and the pegs that it was tested with.
 pub data Trial { part: Part, joints: List<Peg> }
@@ -108,56 +107,21 @@ fn find_stalled(part: Part, linkage: Linkage) -> Part? fails TooLarge {
   ways = bracing.ways_to_begin(beam_count, joints)
   if ways.is_empty() { return none }
 
-  own = joints.filter(peg => part.has(peg.beam) and part.has(peg.other))
-  for piece in hinges.suspects(beam_count, own, ways) {
-    smaller = Part.of(piece)
-    if smaller.beams.size == part.beams.size {
-      if stalling.stalls(beam_count, joints) { return part }
-      if ways.size == 1 and find_stalled_core(part, own, linkage) is some(core) { return core }
-    } else if find_stalled(smaller, linkage) is some(stuck) {
-      return stuck
+  own = joints.filter(peg => part.owns(peg))
+  carried = Stresses.of(beam_count, own)
+  for suspect in hinges.suspects(own, ways, carried.basic.map(Stress.part)) {
+    if suspect.beams.size < part.beams.size {
+      if find_stalled(suspect, linkage) is some(stuck) { return stuck }
+    } else if stalling.stalls(beam_count, joints) {
+      return part
+    } else if ways.size == 1 {
+      // Beams that just follow a part along can make its numbers too large, so it's tried without
+      // them.
+      for core in carried.wider().map(Stress.part) {
+        if core != part and stalling.stalls(beam_count, core.alone(linkage)) { return core }
+      }
     }
   }
 
   none
 }
-
-// Beams that just follow a part along can make its numbers too large, so it's tried without them.
-fn find_stalled_core(part: Part, own: [Peg], linkage: Linkage) -> Part? {
-  beam_count = linkage.lines.size
-  wider = hinges.wider_stresses(beam_count, own) catch _ { return none }
-  cores = wider.map(pieces => Part.of(pieces.flatten())).filter(core => core != part)
-  cores.first_where(core => stalling.stalls(beam_count, core.alone(linkage)))
-}
-
-pub fn Part.of(piece: [Body]) -> Part {
-  Part { base: piece[0], beams: piece[1..].filter_map(body => body) }
-}
-
-fn all_of(linkage: Linkage) -> Part {
-  Part { base: none, beams: List.filled_by(linkage.lines.size, beam => Int(beam)) }
-}
-
-// The part's own pegs, and others that keep the rest of the frame still and out of its way.
-fn Part.alone(self, linkage: Linkage) -> List<Peg> {
-  claim every peg in result {
-    (linkage.joints.has(peg) and @has(peg.beam) and @has(peg.other))
-      or (not @beams.has(peg.beam) and peg.other is none)
-  }
-
-  others = all_of(linkage).beams.filter(beam => not @beams.has(beam))
-  linkage.joints.filter(peg => @has(peg.beam) and @has(peg.other))
-    + Part { base: none, beams: others }.welds(linkage)
-}
-
-// Pegs that hold both ends of each beam to the base.
-pub fn Part.welds(self, linkage: Linkage) -> List<Peg> {
-  claim every peg in result { @beams.has(peg.beam) and peg.other == @base }
-
-  @beams.flat_map(beam => [
-    Peg { square: linkage.lines[beam].start, beam, other: @base },
-    Peg { square: linkage.lines[beam].end(), beam, other: @base },
-  ])
-}
-
-fn Part.has(self, body: Int?) -> Bool { body == @base or (body is some(beam) and @beams.has(beam)) }
