@@ -255,7 +255,8 @@ Everything is in site/src.
 | Words and beams | words, grid, frame, pegs, plans, piles, chalk, spelling, progress |
 | The sketch and its hints | sketch, hints, lookahead, crossword |
 | The verdict | judgment, trial, verdict |
-| Proving that it stands | bracing, welding, locking, stalling, hinges, equations, quadratics |
+| Proving that it stands | bracing, welding, locking, stalling, equations, quadratics |
+| Looking for stuck parts | parts, stresses, hinges |
 | Finding how it falls | pose, doubts, sway, fold, settle, least_squares |
 | Checking the fall | motion, transform |
 | The page's state | yard, draft, raising, stages |

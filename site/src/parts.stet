@@ -49,10 +49,13 @@ pub fn Part.alone(self, linkage: Linkage) -> List<Peg> {
 pub fn Part.welds(self, linkage: Linkage) -> List<Peg> {
   claim every peg in result { @beams.has(peg.beam) and peg.other == @base }
 
-  @beams.flat_map(beam => [
-    Peg { square: linkage.lines[beam].start, beam, other: @base },
-    Peg { square: linkage.lines[beam].end(), beam, other: @base },
-  ])
+  @beams.flat_map(beam => weld(beam, @base, linkage))
+}
+
+// Pegs that hold both ends of a beam to another body.
+pub fn weld(beam: Int, other: Body, linkage: Linkage) -> List<Peg> {
+  line = linkage.lines[beam]
+  [Peg { square: line.start, beam, other }, Peg { square: line.end(), beam, other }]
 }
 
 pub fn bodies_in(joints: [Peg]) -> List<Body> {
