@@ -54,7 +54,7 @@ view WordField() {
       class="icon"
       aria-label="Take back a letter"
       disabled={draft.typed.is_empty()}
-      on.click={draft.take_back_tile()}
+      on.click={draft.take_back_letter()}
     >
       <Icon name={icons.delete}/>
     </button>
@@ -64,9 +64,9 @@ view WordField() {
 
 view Guidance() {
   <div class="guidance">
-    <p role="status" class.danger={draft.complaint is not none}>
-      match (draft.complaint, draft.mark) {
-        (some(complaint), _) => "{complaint}"
+    <p role="status" class.danger={draft.objection is not none}>
+      match (draft.objection, draft.mark) {
+        (some(objection), _) => "{objection}"
         (
           none,
           :clear,

@@ -1,7 +1,7 @@
 // The grid that lines are marked on, by mouse, finger or keyboard.
 import browser
 import ./chalk
-import ./draft { Snapshot }
+import ./draft { Draft }
 import ./drawing { along, reach, to_square, unit }
 import ./grid { Line, Square, columns, rows }
 import ./yard
@@ -14,7 +14,7 @@ pub view GridLines() {
 }
 
 // A pointer that's down, the square where it went down, and the draft as it was until then.
-data Hold { pointer: Int, from: Square, before: Snapshot }
+data Hold { pointer: Int, from: Square, before: Draft }
 
 // This goes on top of the beams, so that a line can start from any of their letters.
 pub view Board() {
@@ -24,7 +24,7 @@ pub view Board() {
   fn press(event: PointerEvent) {
     if event.button != 0 or is_another_finger(event) { return }
     @cursor = square_under(event)
-    @held = Hold { pointer: event.id, from: @cursor, before: draft.snapshot() }
+    @held = Hold { pointer: event.id, from: @cursor, before: draft.current }
     draft.press(@cursor)
   }
 
@@ -108,7 +108,7 @@ view Start(from: Square) {
 }
 
 view ChalkLine(line: Line) {
-  <g class="chalk" class.refused={draft.objection is not none}>
+  <g class="chalk" class.refused={draft.is_line_refused}>
     <rect
       x={-reach(line)}
       y="-33"

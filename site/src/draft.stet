@@ -5,14 +5,18 @@ import ./grid { Line, Square }
 import ./spelling
 import ./yard
 
-pub var mark = Chalk.clear
-pub var typed = ""
+// What the bench may refuse to do. If there are objections to two, the earlier one's is shown.
+type Request = trade_back | keep | add_tile | lay
 
-type Tried = nothing | laying | keeping | trading_back
+// A refusal stands until the word is changed, a line is begun or something else is asked.
+pub type Draft { mark: Chalk, typed: Text, refused: Request? }
 
-// A word that's only begun gets no complaint, until someone tries to lay it.
-var tried = Tried.nothing
+const blank = Draft { mark: :clear, typed: "", refused: none }
 
+pub var current = blank
+
+pub live mark = @current.mark
+pub live typed = @current.typed
 pub live line = @mark.line()
 pub live word = spelling.tidy(@typed)
 
@@ -22,100 +26,76 @@ pub live tiles: List<u8> = if @line is some(line) {
   []
 }
 
-pub live objection: Text? = match @line {
-  some(line) if @tried == :keeping => yard.kept.objection(line, yard.laid)
-  some(line) if @tried == :laying or @word.size >= line.size =>
-    spelling.objection(yard.laid, line, @word)
-  none if @tried is :laying | :keeping => "Mark a line on the grid first."
-  else => none
+data Objection { to: Request, reason: Text }
+
+// These follow the frame, the sketch and the pile, so each goes as soon as its cause does.
+live objections = Request.all
+  .filter(request => request == @current.refused or (request == :lay and @is_ready_to_lay))
+  .filter_map(request => Objection { to: request, reason: try reason_against(request) })
+
+// A word that fills its line is checked without being asked, unless just the line is wanted.
+live is_ready_to_lay = @line is some(line) and @word.size >= line.size and @current.refused != :keep
+
+pub live objection: Text? = @objections.first()?.reason
+pub live is_line_refused = @objections.any(it => it.to != :trade_back)
+
+fn reason_against(request: Request) -> Text? {
+  match (request, @line) {
+    (:trade_back, _) => yard.pile.objection_to_trading_back(yard.laid)
+    (_, none) => "Mark a line on the grid first."
+    (:keep, some(line)) => yard.kept.objection(line, yard.laid)
+    (:add_tile | :lay, some(line)) => spelling.objection(yard.laid, line, @word)
+  }
 }
 
-// What the bench says. A refusal to trade back is no fault of the line, so it isn't an objection.
-pub live complaint: Text? = if @tried == :trading_back
-    and yard.pile.objection_to_trading_back(yard.laid) is some(reason) {
-  reason
-} else {
-  @objection
+// Returns false if it's refused.
+fn ask(request: Request) -> Bool {
+  is_granted = reason_against(request) is none
+  @current.refused = if is_granted { none } else { request }
+  is_granted
 }
 
-// The whole draft as it once was, to go back to.
-pub type Snapshot { mark: Chalk, typed: Text, tried: Tried }
-
-pub fn snapshot() -> Snapshot { Snapshot { mark: @mark, typed: @typed, tried: @tried } }
-
-pub fn restore(earlier: Snapshot) {
-  @mark = earlier.mark
-  @typed = earlier.typed
-  @tried = earlier.tried
-}
+pub fn restore(earlier: Draft) { @current = earlier }
+pub fn rub_out() { @current = blank }
 
 pub fn press(square: Square) { mark_afresh(@mark.pressed(square)) }
 pub fn mark_along(kept: Line) { mark_afresh(:drawn(kept.start, kept)) }
 
 fn mark_afresh(next: Chalk) {
-  // A word that was typed before there was any line is kept for the line that's coming.
+  // A word that was typed before there was any line waits for the line that's coming.
   spell(if @line is none { @typed } else { "" })
-  @mark = next
+  @current.mark = next
 }
 
-pub fn drag(from: Square, to: Square) { @mark = @mark.dragged(from, to) }
+pub fn drag(from: Square, to: Square) { @current.mark = @mark.dragged(from, to) }
 
 pub fn spell(take text: Text) {
-  @typed = text
-  @tried = :nothing
+  @current.typed = text
+  @current.refused = none
 }
 
 pub fn add_tile(letter: u8) {
   if @line is some(line) {
     spell(spelling.with_tile(yard.laid, line, @word, letter))
   } else {
-    @tried = :laying
+    @current.refused = :add_tile
   }
 }
 
-pub fn take_back_tile() {
-  if @line is some(line) and @word.size <= line.size {
-    spell(spelling.without_last_tile(yard.laid, line, @word))
-  } else {
-    spell(@word.first_bytes(max(@word.size - 1, 0)))
-  }
+pub fn take_back_letter() { spell(spelling.without_last_letter(yard.laid, @line, @word)) }
+
+pub fn lay() -> Bool { finish(:lay, line => yard.lay(Beam { word: @word, line })) }
+pub fn keep() -> Bool { finish(:keep, line => yard.keep(line)) }
+
+// Puts the marked line to use, and clears the draft. Returns false if that's refused.
+fn finish<E>(request: Request, put_to_use: fn(Line) fails E) -> Bool {
+  if not ask(request) { return false }
+  put_to_use(@line else panic("it's refused if there's no line"))
+  rub_out()
+  true
 }
 
-pub fn rub_out() {
-  @mark = :clear
-  spell("")
-}
-
-// Returns false if there's an objection.
-pub fn lay() -> Bool {
-  @tried = :laying
-  if @objection is none and @line is some(line) {
-    yard.lay(Beam { word: @word, line })
-    rub_out()
-    return true
-  }
-
-  false
-}
-
-// Returns false if there's an objection.
-pub fn keep() -> Bool {
-  @tried = :keeping
-  if @objection is none and @line is some(line) {
-    yard.keep(line)
-    rub_out()
-    return true
-  }
-
-  false
-}
-
-// The line and the word stay. A refusal is shown where the word's would be, just above the pile.
+// The line and the word stay.
 pub fn trade_back() {
-  if yard.pile.objection_to_trading_back(yard.laid) is none {
-    yard.trade_back()
-    @tried = :nothing
-  } else {
-    @tried = :trading_back
-  }
+  if ask(:trade_back) { yard.trade_back() }
 }

@@ -24,8 +24,14 @@ pub fn with_tile(frame: Frame, line: Line, word: Str, tile: u8) -> Text {
   if start.size >= line.size { start } else { up_to_blank(frame, line, "{start}{Char(tile)}") }
 }
 
-pub fn without_last_tile(frame: Frame, line: Line, word: Str) -> Text {
-  word.first_bytes(blanks(frame, line).last_where(index => index < word.size) else 0)
+// Takes back the last letter that isn't already in a beam, and any after it. A word that has no
+// line, or is longer than its line, just loses its last letter.
+pub fn without_last_letter(frame: Frame, marked: Line?, word: Str) -> Text {
+  if marked is some(line) and word.size <= line.size {
+    word.first_bytes(blanks(frame, line).last_where(index => index < word.size) else 0)
+  } else {
+    word.first_bytes(max(word.size - 1, 0))
+  }
 }
 
 // Every word that could be laid along a line.

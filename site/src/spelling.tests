@@ -13,8 +13,14 @@ test "tiles skip over the letters that are already there, both ways" {
   expect with_tile(barn(), across, "TA", 'L') == "TAL"
   expect with_tile(barn(), across, "TALE", 'S') == "TALE"
   expect with_tile(barn(), line("B3 D3"), "", 'C') == "AC"
-  expect without_last_tile(barn(), across, "TAL") == "TA"
-  expect without_last_tile(barn(), across, "TA") == ""
+  expect without_last_letter(barn(), across, "TAL") == "TA"
+  expect without_last_letter(barn(), across, "TA") == ""
+}
+
+test "a word with no line, or that overruns it, loses just its last letter" {
+  expect without_last_letter(barn(), none, "TA") == "T"
+  expect without_last_letter(barn(), none, "") == ""
+  expect without_last_letter(barn(), line("A3 D3"), "TALES") == "TALE"
 }
 
 test "each objection says what's wrong" {
