@@ -20,20 +20,27 @@ data Hold { pointer: Int, from: Square, before: Draft }
 pub view Board() {
   var cursor = Square { x: 0, y: rows - 1 }
   var held: Hold? = none
+  var is_pinching = false
 
   fn press(event: PointerEvent) {
-    if event.button != 0 or is_another_finger(event) { return }
+    if event.button != 0 or @is_pinching { return }
     @cursor = square_under(event)
     @held = Hold { pointer: event.id, from: @cursor, before: draft.current }
     draft.press(@cursor)
   }
 
-  // A second finger, anywhere on the page, means that the first was only the start of a pinch.
+  // The event is captured, so that a second finger is known before the grid hears of it.
   fn watch_for_pinch() {
-    document.on_pointerdown(event => if not event.is_primary and @held is some(hold) {
+    document.on_pointerdown(event => count_finger(event.is_primary), capture: true)
+  }
+
+  // A second finger, anywhere on the page, means that the first was only the start of a pinch.
+  fn count_finger(is_first: Bool) {
+    @is_pinching = not is_first
+    if @is_pinching and @held is some(hold) {
       draft.restore(hold.before)
       @held = none
-    })
+    }
   }
 
   fn move(event: PointerEvent) {
@@ -130,10 +137,6 @@ view ChalkLine(line: Line) {
       </g>
     }
   </g>
-}
-
-fn is_another_finger(event: PointerEvent) -> Bool {
-  event.touch and browser.event_of(event.handle)?.as<browser.PointerEvent>()?.is_primary == false
 }
 
 fn square_under(event: PointerEvent) -> Square {
