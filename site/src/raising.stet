@@ -3,13 +3,11 @@ import math { pi }
 import worker
 import ./draft
 import ./fold { poses_a_second }
-import ./frame { Beam }
 import ./grid { Line }
 import ./judgment { Judgment }
 import ./motion { Motion }
-import ./plans { Plan }
 import ./pose { Linkage, Pose }
-import ./stages { Attempt }
+import ./stages { Attempt, Subject }
 import ./trial { Trial }
 import ./yard
 
@@ -20,18 +18,10 @@ var attempt = Attempt.not_begun
 pub var height = 1.0
 pub var pose_index = 0
 
-// What an attempt is about. Only a trial has open lines, since chalk has no part in a raising.
-data Subject { plan: Plan, beams: List<Beam>, open_lines: List<Line>? = none }
-
-// These are of the latest attempt.
-var subject: Subject? = none
+// The lines that moved in the latest attempt.
 var moved: List<Line> = []
 
-live is_unchanged = @subject is some(then)
-  and then.plan == yard.plan
-  and then.beams == yard.laid.beams
-  and (then.open_lines else yard.open_lines) == yard.open_lines
-
+live is_unchanged = @attempt.is_about(yard.plan, yard.laid, yard.open_lines)
 pub live stage = @attempt.stage_for(yard.plan, yard.laid, yard.open_lines)
 pub live is_building = @stage is :building
 pub live falling: Motion? = @stage.fold()
@@ -54,7 +44,7 @@ pub action raise() {
   skip if running
 
   if not @is_building or not yard.plan.is_reached_by(yard.laid) { return }
-  begin(:hauling, Subject { plan: yard.plan, beams: yard.laid.beams })
+  begin(:hauling(Subject { plan: yard.plan, beams: yard.laid.beams }))
   await animate(0.5, part => @height = 1.0 - (1.0 - lying_flat) * part * part)
   await sleep(300ms)
 
@@ -78,7 +68,7 @@ pub action try_sketch() {
 
   (plan, frame, open_lines) = (yard.plan, yard.laid, yard.open_lines)
   if not @is_building or open_lines.is_empty() { return }
-  begin(:trying, Subject { plan, beams: frame.beams, open_lines })
+  begin(:trying(Subject { plan, beams: frame.beams, open_lines }))
 
   // There's no hauling to hide the wait, so a worker judges it, if one can be had.
   trial =
@@ -87,9 +77,8 @@ pub action try_sketch() {
   show_any_fold()
 }
 
-fn begin(first_step: Attempt, about: Subject) {
+fn begin(first_step: Attempt) {
   draft.rub_out()
-  @subject = about
   @moved = []
   @attempt = first_step
 }
@@ -120,7 +109,7 @@ pub fn back_to_work() {
   raise.stop()
   try_sketch.stop()
   play_fold.stop()
-  @attempt = :not_begun
+  @attempt = @attempt.ended()
   @height = 1.0
 }
 

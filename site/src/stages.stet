@@ -1,12 +1,48 @@
 // What the page shows of an attempt to raise a frame, or to try a sketch.
-import ./frame { Frame }
+import ./frame { Beam, Frame }
 import ./grid { Line }
 import ./judgment { Judgment }
 import ./motion { Motion }
 import ./plans { Plan }
 import ./trial { Trial }
 
-pub type Attempt = not_begun | hauling | judged(Judgment) | trying | tried(Trial)
+// What an attempt is about. Only a trial has open lines, since chalk has no part in a raising.
+pub data Subject { plan: Plan, beams: List<Beam>, open_lines: List<Line>? = none }
+
+pub type Attempt =
+  | not_begun
+  | hauling(Subject)
+  | judged(Judgment)
+  | trying(Subject)
+  | tried(Trial)
+  // The player has gone back to work.
+  | over(Subject)
+
+fn Attempt.subject(self) -> Subject? {
+  match self {
+    :not_begun => none
+    :hauling(subject) | :trying(subject) | :over(subject) => subject
+    :judged(judgment) => Subject { plan: judgment.plan, beams: judgment.frame.beams }
+    :tried(trial) => Subject {
+      plan: trial.plan,
+      beams: trial.frame.beams,
+      open_lines: trial.open_lines,
+    }
+  }
+}
+
+// Whether this is still the frame that was attempted. The tiles that are left in the pile have no
+// part in that.
+pub fn Attempt.is_about(self, plan: Plan, frame: Frame, open_lines: [Line]) -> Bool {
+  @subject() is some(subject)
+    and subject.plan == plan
+    and subject.beams == frame.beams
+    and (subject.open_lines is none or subject.open_lines == open_lines)
+}
+
+pub fn Attempt.ended(self) -> Attempt {
+  if @subject() is some(subject) { :over(subject) } else { :not_begun }
+}
 
 pub type Stage =
   | building
@@ -18,7 +54,7 @@ pub type Stage =
   | tried(Trial)
 
 // A verdict is only shown with the beams and the building that it's about. If anything changes
-// either of those, the verdict goes. The tiles that are left in the pile have no part in it.
+// either of those, the verdict goes.
 pub fn Attempt.stage_for(self, plan: Plan, frame: Frame, open_lines: [Line]) -> Stage {
   claim (result is :standing(_) | :folding(_) | :in_doubt)
     == (self is :judged(judgment) and judgment.plan == plan and judgment.frame.beams == frame.beams)
@@ -36,21 +72,18 @@ pub fn Attempt.stage_for(self, plan: Plan, frame: Frame, open_lines: [Line]) -> 
     trial.plan == plan and trial.frame.beams == frame.beams and trial.open_lines == open_lines
   }
 
+  if not @is_about(plan, frame, open_lines) { return :building }
   match self {
-    :hauling => :hauling
-    :trying => :trying
-    :tried(trial)
-      if trial.plan == plan
-        and trial.frame.beams == frame.beams
-        and trial.open_lines == open_lines => :tried(trial)
-    :judged(judgment)
-      if judgment.plan == plan and judgment.frame.beams == frame.beams => match judgment.verdict {
-        :braced => :standing(false)
-        :taut(_) => :standing(true)
-        :loose(motion) => :folding(motion)
-        :unsure => :in_doubt
-      }
-    else => :building
+    :not_begun | :over(_) => :building
+    :hauling(_) => :hauling
+    :trying(_) => :trying
+    :tried(trial) => :tried(trial)
+    :judged(judgment) => match judgment.verdict {
+      :braced => :standing(false)
+      :taut(_) => :standing(true)
+      :loose(motion) => :folding(motion)
+      :unsure => :in_doubt
+    }
   }
 }
 

@@ -19,3 +19,18 @@ test "a trial goes if its open lines, its frame or its building change" {
   expect attempt.stage_for(:hen_coop, Frame.of("AIR", helpers.beams("AIR A8 C8")), open_lines)
     is :building
 }
+
+test "an attempt that's over shows nothing, but is still about its frame, and a trial about its lines" {
+  judgment = helpers.judged(:woodshed, helpers.solution(:woodshed))
+  (frame, open_lines) = (judgment.frame, helpers.lines("A8 C8"))
+  (attempt, minds_chalk) = each(
+    (Attempt.judged(judgment), false),
+    (Attempt.tried(Trial.of(:woodshed, frame, open_lines)), true),
+  )
+  over = attempt.ended()
+  expect over.stage_for(:woodshed, frame, open_lines) is :building
+  expect over.is_about(:woodshed, frame, open_lines)
+  expect over.is_about(:woodshed, frame, []) == not minds_chalk
+  expect not over.is_about(:woodshed, Frame(frame.pile), open_lines)
+  expect not over.is_about(:stable, frame, open_lines)
+}
