@@ -21,14 +21,14 @@ const feet = 9.25
 const grip = 8.5
 
 table arms(stage: Stage) -> Literal {
-  :building or :trying or :tried(_) => "M -13 -84 L -22 -52 M 13 -84 L 30 -62"
-  :hauling or :in_doubt             => "M -8 -84 L 30 -72 M 10 -86 L 44 -86"
-  :standing(_)                      => "M -13 -86 L -36 -124 M 13 -86 L 36 -124"
-  :folding(_)                       => "M -13 -86 L -36 -98 L -19 -113 M 13 -86 L 36 -98 L 19 -113"
+  :building or :trying or :tried(_, _) => "M -13 -84 L -22 -52 M 13 -84 L 30 -62"
+  :hauling or :raised(:in_doubt) => "M -8 -84 L 30 -72 M 10 -86 L 44 -86"
+  :raised(:standing(_)) => "M -13 -86 L -36 -124 M 13 -86 L 36 -124"
+  :raised(:folding(_)) => "M -13 -86 L -36 -98 L -19 -113 M 13 -86 L 36 -98 L 19 -113"
 }
 
 pub view Neighbors(stage: Stage) {
-  <g aria-hidden="true" class.hauling={stage is :hauling} class.cheering={stage is :standing(_)}>
+  <g aria-hidden="true" class.hauling={stage is :hauling} class.cheering={stage is :raised(:standing(_))}>
     for neighbor in Neighbor.all {
       <g transform="translate({position(Point { x: neighbor.x, y: feet })}) scale({neighbor.facing()} 1)">
         <ellipse class="shadow" rx="34" ry="7"/>
@@ -80,7 +80,7 @@ view Figure(neighbor: Neighbor, stage: Stage) {
     }
     <circle fill={neighbor.skin} cx="1" cy="-110" r="17"/>
     <path class="face" d="M -1 -113 v 1 M 10 -113 v 1"/>
-    if stage is :folding(_) {
+    if stage is :raised(:folding(_)) {
       <circle class="face" cx="5" cy="-102" r="2.5"/>
     } else {
       <path class="face" d="M 0 -104 q 5 4 9 0"/>

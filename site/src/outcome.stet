@@ -4,7 +4,8 @@ import ./grid { Line }
 import ./motion { Motion }
 import ./plans { Plan }
 import ./raising
-import ./trial { Trial }
+import ./stages { Ending }
+import ./trial { Tally }
 import ./yard
 
 pub view Outcome() {
@@ -12,11 +13,11 @@ pub view Outcome() {
     match raising.stage {
       :building => <RaiseButton/>
       :hauling => <h3>"Heave! Heave! Heave!"</h3>
-      :standing(is_taut) => <Success is_taut={is_taut}/>
-      :folding(motion) => <Failure motion={motion}/>
-      :in_doubt => <Doubt/>
+      :raised(:standing(is_taut)) => <Success is_taut={is_taut}/>
+      :raised(:folding(motion)) => <Failure motion={motion}/>
+      :raised(:in_doubt) => <Doubt/>
       :trying => <p>"The neighbors are sizing it up…"</p>
-      :tried(trial) => <Forecast trial={trial}/>
+      :tried(ending, tally) => <Forecast ending={ending} tally={tally}/>
     }
   </section>
 }
@@ -116,34 +117,31 @@ view Doubt() {
   <BackToWork/>
 }
 
-view Forecast(trial: Trial) {
-  match trial.verdict {
-    :braced | :taut(_) => <h3>"It would hold"</h3>
-    :loose(motion) => {
+view Forecast(ending: Ending, tally: Tally) {
+  match ending {
+    :standing(_) => <h3>"It would hold"</h3>
+    :folding(motion) => {
       <h3>"It would fold"</h3>
       <p class="moved">"Every peg would hold, but {loose_parts()} could still move."</p>
       <Replay motion={motion}/>
     }
-    :unsure => {
+    :in_doubt => {
       <h3>"Too close to call"</h3>
       <p>"Nobody can make it fold, but nobody can be sure that it would stand. Add a brace."</p>
     }
   }
-  <Tally trial={trial}/>
+  <Count stars={tally.stars} letters={tally.letters}/>
   <BackToWork/>
 }
 
-view Tally(trial: Trial) {
-  live letters = trial.letters()
-  live pile = trial.frame.pile.size
+view Count(stars: Int, letters: Int) {
+  live pile = yard.laid.pile.size
 
   <p class="score tally">
     <span>
-      <strong>
-        "{trial.stars()} of {trial.plan.roof_points().size} stars, and {@letters} letters. "
-      </strong>
-      "That's {if @letters <= trial.plan.par { "within" } else { "over" }} the ribbon's {trial.plan.par}."
-      if @letters > @pile {
+      <strong>"{stars} of {yard.plan.roof_points().size} stars, and {letters} letters. "</strong>
+      "That's {if letters <= yard.plan.par { "within" } else { "over" }} the ribbon's {yard.plan.par}."
+      if letters > @pile {
         <span class="danger">" It's more than the whole pile of {@pile}."</span>
       }
     </span>

@@ -35,19 +35,12 @@ pub view Scene() {
       for square in yard.plan.stones() key square.name() { <Stone square={square}/> }
       if raising.is_building or raising.stage.is_trial() { <OpenLines/> }
       <Timbers/>
-      if raising.stage is :hauling | :in_doubt {
+      if raising.stage is :hauling | :raised(:in_doubt) {
         <Ropes roof_points={yard.plan.roof_points()} height={raising.height}/>
       }
       <Neighbors stage={raising.stage}/>
-      if raising.stage is :tried(trial) and raising.falling is none {
-        for square in yard.plan.roof_points() key square.name() {
-          <RoofPoint square={square} is_reached={trial.covers(square)}/>
-        }
-      }
+      if raising.stage is :building | :tried(:standing(_) | :in_doubt, _) { <RoofPoints/> }
       if raising.is_building {
-        for square in yard.plan.roof_points() key square.name() {
-          <RoofPoint square={square} is_reached={yard.laid.covers(square)}/>
-        }
         <Halos/>
         <Board/>
       }
@@ -77,16 +70,23 @@ view Backdrop() {
       <path class="outline" d="{path_through(yard.plan.walls())} Z"/>
       <GridLines/>
     }
-    :folding(_) | :tried(_) if raising.falling is not none => {
+    :raised(:folding(_)) | :tried(:folding(_), _) => {
       for index, line in raising.linkage.lines key index {
         <path class="as-laid" d={path_through([line.start, line.end()])}/>
       }
     }
-    :standing(_) => {
+    :raised(:standing(_)) => {
       <Party plan={yard.plan}/>
       <Cladding plan={yard.plan}/>
     }
     else => {}
+  }
+}
+
+// Chalk only reaches a star while it's on trial.
+view RoofPoints() {
+  for square in yard.plan.roof_points() key square.name() {
+    <RoofPoint square={square} is_reached={raising.linkage.lines.any(line => line.covers(square))}/>
   }
 }
 

@@ -4,7 +4,8 @@ import ./grid { Line }
 import ./judgment { Judgment }
 import ./motion { Motion }
 import ./plans { Plan }
-import ./trial { Trial }
+import ./trial { Tally, Trial }
+import ./verdict { Verdict }
 
 // What an attempt is about. Only a trial has open lines, since chalk has no part in a raising.
 pub data Subject { plan: Plan, beams: List<Beam>, open_lines: List<Line>? = none }
@@ -44,32 +45,46 @@ pub fn Attempt.ended(self) -> Attempt {
   if @subject() is some(subject) { :over(subject) } else { :not_begun }
 }
 
-pub type Stage =
-  | building
-  | hauling
-  | standing(is_taut: Bool)
-  | folding(Motion)
-  | in_doubt
-  | trying
-  | tried(Trial)
+// A verdict as it's shown, whether the frame was raised or only tried.
+pub type Ending = standing(is_taut: Bool) | folding(Motion) | in_doubt
+
+fn Ending.of(verdict: Verdict) -> Ending {
+  match verdict {
+    :braced => :standing(false)
+    :taut(_) => :standing(true)
+    :loose(motion) => :folding(motion)
+    :unsure => :in_doubt
+  }
+}
+
+pub type Stage = building | hauling | raised(Ending) | trying | tried(Ending, Tally)
 
 // A verdict is only shown with the beams and the building that it's about. If anything changes
 // either of those, the verdict goes.
 pub fn Attempt.stage_for(self, plan: Plan, frame: Frame, open_lines: [Line]) -> Stage {
-  claim (result is :standing(_) | :folding(_) | :in_doubt)
+  claim (result is :raised(_))
     == (self is :judged(judgment) and judgment.plan == plan and judgment.frame.beams == frame.beams)
-  claim if result is :standing(_) {
+  claim if result is :raised(:standing(_)) {
     self is :judged(judgment) and judgment.verdict is :braced | :taut(_)
   }
 
-  claim if result is :folding(motion) {
+  claim if result is :raised(:folding(motion)) {
     motion.linkage.is_of(frame.beams.map(beam => beam.line), plan.stones())
       and motion.linkage.joins_like_letters(frame.beams)
   }
 
   // The same goes for a trial, which is about the open lines too.
-  claim if result is :tried(trial) {
-    trial.plan == plan and trial.frame.beams == frame.beams and trial.open_lines == open_lines
+  claim if result is :tried(ending, tally) {
+    self is :tried(trial)
+      and trial.plan == plan
+      and trial.frame.beams == frame.beams
+      and trial.open_lines == open_lines
+      and tally == trial.tally()
+      and match ending {
+        :standing(_) => trial.verdict is :braced | :taut(_)
+        :folding(motion) => trial.verdict is :loose(found) and identical(motion, found)
+        :in_doubt => trial.verdict is :unsure
+      }
   }
 
   if not @is_about(plan, frame, open_lines) { return :building }
@@ -77,22 +92,13 @@ pub fn Attempt.stage_for(self, plan: Plan, frame: Frame, open_lines: [Line]) -> 
     :not_begun | :over(_) => :building
     :hauling(_) => :hauling
     :trying(_) => :trying
-    :tried(trial) => :tried(trial)
-    :judged(judgment) => match judgment.verdict {
-      :braced => :standing(false)
-      :taut(_) => :standing(true)
-      :loose(motion) => :folding(motion)
-      :unsure => :in_doubt
-    }
+    :judged(judgment) => :raised(Ending.of(judgment.verdict))
+    :tried(trial) => :tried(Ending.of(trial.verdict), trial.tally())
   }
 }
 
-pub fn Stage.is_trial(self) -> Bool { self is :trying | :tried(_) }
+pub fn Stage.is_trial(self) -> Bool { self is :trying | :tried(_, _) }
 
 pub fn Stage.fold(self) -> Motion? {
-  match self {
-    :folding(motion) => motion
-    :tried(trial) if trial.verdict is :loose(motion) => motion
-    else => none
-  }
+  if self is :raised(:folding(motion)) | :tried(:folding(motion), _) { motion } else { none }
 }

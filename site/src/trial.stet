@@ -25,12 +25,17 @@ pub fn Trial.of(plan: Plan, frame: Frame, open_lines: [Line]) -> Trial {
   Trial { plan, frame, open_lines, linkage, verdict: judge(linkage) }
 }
 
-pub fn Trial.covers(self, square: Square) -> Bool {
+fn Trial.covers(self, square: Square) -> Bool {
   @frame.covers(square) or @open_lines.any(line => line.covers(square))
 }
 
-pub fn Trial.stars(self) -> Int { @plan.roof_points().count(point => @covers(point)) }
-pub fn Trial.letters(self) -> Int { grid.squares.count(square => @covers(square)) }
+// The stars that the beams and the open lines reach, and the letters that they'd take.
+pub data Tally { stars: Int, letters: Int }
+
+pub fn Trial.tally(self) -> Tally { Tally { stars: @stars(), letters: @letters() } }
+
+fn Trial.stars(self) -> Int { @plan.roof_points().count(point => @covers(point)) }
+fn Trial.letters(self) -> Int { grid.squares.count(square => @covers(square)) }
 
 // A frame with just the lines that were tried gets the trial's verdict, on the trial's letters,
 // whatever its words are and in whatever order they were laid.
