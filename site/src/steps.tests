@@ -83,6 +83,15 @@ pub fn meet(a: Point, b: Point) -> Bool { (a - b).length() < 0.3 }
 pub fn pile(tab: BrowserTab) -> Text { tab.texts(css(".tile:not(:disabled)")).join("") }
 pub fn guidance(tab: BrowserTab) -> Text { tab.texts(css(".guidance p"))[0] }
 
+// The words that a neighbor offers, or else what he says.
+pub fn heard(tab: BrowserTab) -> List<Text> { tab.texts(css(".suggestion, .hints em")) }
+
+// The same, once he has had time to think.
+pub fn answer(tab: BrowserTab) -> List<Text> {
+  wait(300ms)
+  heard(tab)
+}
+
 // Raises the frame, and returns the verdict's heading.
 pub fn raise(tab: BrowserTab) -> Text {
   tab.set_frame_rate(10)

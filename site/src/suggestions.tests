@@ -1,22 +1,14 @@
 import random
-import test_tabs { BrowserTab, css, open_tab, wait }
+import test_tabs { css, open_tab, wait }
 import ./helpers
 import ./plans { Plan }
-import ./steps { drawn, keep, mark }
+import ./steps { answer, drawn, heard, keep, mark }
 
 with test_tabs
 
 const bridge = "D5 J5, B5 F5, H5 K2, I6 I4, A2 D5"
 const ask = "Ask a neighbor for a word"
 const thinking = "“Let me think…”"
-
-// The words that he offers, or else what he says.
-fn heard(tab: BrowserTab) -> List<Text> { tab.texts(css(".suggestion, .hints em")) }
-
-fn answer(tab: BrowserTab) -> List<Text> {
-  wait(300ms)
-  heard(tab)
-}
 
 test "the only hint is the one word of thirteen that leaves a way to finish" {
   tab = open_tab("/")

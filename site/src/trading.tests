@@ -1,5 +1,5 @@
 import test_tabs { BrowserTab, css, open_tab, wait }
-import ./steps { drawn, guidance, keep, kept, lay, mark, pile, trade }
+import ./steps { answer, drawn, guidance, keep, kept, lay, mark, pile, trade }
 
 with test_tabs
 
@@ -12,11 +12,6 @@ fn hen_coop() -> BrowserTab {
 }
 
 fn said(tab: BrowserTab) -> Text { tab.texts(css("dialog [role=status]"))[0] }
-
-fn hints(tab: BrowserTab) -> List<Text> {
-  wait(300ms)
-  tab.texts(css(".suggestion, .hints em"))
-}
 
 test "a B for the U spells BARN, which wins the ribbon" {
   tab = hen_coop()
@@ -94,9 +89,9 @@ test "hints go by the pile as it now is, and a trade and a sketch leave each oth
   keep(tab, "D1 H5, D3 H3")
   tab.click("Spell D1 H5")
   tab.click("Ask a neighbor for a word")
-  expect hints(tab) == ["DOTES"]
+  expect answer(tab) == ["DOTES"]
   trade(tab, "H", "M")
-  expect hints(tab) == ["DEMOS", "DIMES", "DOMES", "DOTES"] and kept(tab) == "D1 H5, D3 H3"
+  expect answer(tab) == ["DEMOS", "DIMES", "DOMES", "DOTES"] and kept(tab) == "D1 H5, D3 H3"
   tab.click("Rub out the sketch")
   expect tab.is_visible("Traded H for M")
 }
@@ -107,9 +102,9 @@ test "a trade gets a sketch out of a dead end" {
   lay(tab, "DOLTS D1 H5")
   tab.click("Spell D3 H3")
   tab.click("Ask a neighbor for a word")
-  expect hints(tab) == ["“Nothing fits there. Try another line.”"]
+  expect answer(tab) == ["“Nothing fits there. Try another line.”"]
   trade(tab, "H", "B")
-  expect hints(tab) == ["ABLER"]
+  expect answer(tab) == ["ABLER"]
   tab.click("ABLER")
   expect pile(tab) == "INORS" and steps.raise(tab) == "It holds!"
   expect tab.texts(css(".score")) == ["18 letters. A blue ribbon takes 14 or fewer."]
