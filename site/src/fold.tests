@@ -1,6 +1,5 @@
-import random
-import ./grid { Line, Square }
 import ./helpers { square }
+import ./shapes { falling_shape, random_shape }
 import ./verdict { judge }
 
 fn fall_of(shape: Str, stones: Str) -> Motion {
@@ -39,54 +38,18 @@ test "every loose frame moves plainly, and stays out of the ground" {
   set_time_limit(120s)
   var tried = 0
   for seed in 0..400 {
-    (lines, stones) = helpers.random_frame(seed)
-    :loose(motion) = judge(Linkage.of(lines, stones)) else continue
+    shape = random_shape(seed)
+    :loose(motion) = judge(shape.linkage()) else continue
     tried += 1
     expect motion.poses.any(pose => motion.linkage.most_travel(motion.poses[0], pose) > 0.25)
     for pose in motion.poses {
-      for beam, line in lines {
+      for beam, line in shape.lines {
         expect line.squares().all(it => motion.linkage.locate(pose, beam, it).y < 7.601)
       }
     }
   }
 
   expect tried > 30
-}
-
-// Level beams that are spliced along most of their length, which are whipped round when one end
-// lands.
-fn spliced_frame(seed: Int) -> (List<Line>, List<Square>) {
-  var dice = random.new(u64(seed))
-  (y, count, size) = (dice.below(7), 3 + dice.below(2), 6 + dice.below(2))
-  lines = List.filled_by(count, x => Line { start: Square { x, y }, direction: :across, size })
-  (lines, grid.squares_named("C1 I1"))
-}
-
-// Each has a joint that's pulled straight as it falls, where the next pose is hard to find.
-const jamming_frames: List<(Text, Text)> = [
-  ("A2 E6, C4 E4, D5 H5, E4 H4, F1 I4, G6 K2, H8 H3", "A2 K2"),
-  ("A2 D2, A2 C4, B2 E2, B2 D4, C4 F7, D4 F6, D2 F4, E6 G6, E6 E3", "A2 K2"),
-  ("A2 E2, B3 G3, B3 B1, C5 C1, C1 I1, F2 I5, I5 I3, I3 I1", "B1 E1"),
-]
-
-// The last two beams go anywhere at all, so they often hang or float.
-fn falling_frame(seed: Int) -> Linkage {
-  (shape, stone_names) = jamming_frames[seed % jamming_frames.size]
-  var (lines, stones) = match seed % 5 {
-    0 => helpers.random_frame(seed)
-    1 => helpers.swaying_frame(seed)
-    2 => (helpers.lines(shape), grid.squares_named(stone_names))
-    else => spliced_frame(seed)
-  }
-
-  var dice = random.new(u64(seed) + 1000)
-  count = lines.size + 2
-  while lines.size < count {
-    (a, b) = (grid.squares[dice.below(88)], grid.squares[dice.below(88)])
-    if grid.line_between(a, b) is some(line) and 3 <= line.size <= 4 { lines.push(line) }
-  }
-
-  Linkage.in_order(lines, stones)
 }
 
 // The beams that are pegged to this one, or to those, and so on.
@@ -117,7 +80,8 @@ test "every fold ends at rest or after eight seconds, and with every beam held u
   set_time_limit(120s)
   var wrong = Map<Text, Int>(), tried = 0
   for seed in 0..250 {
-    :loose(motion) = judge(falling_frame(seed)) else continue
+    shape = falling_shape(seed)
+    :loose(motion) = judge(Linkage.in_order(shape.lines, shape.stones)) else continue
     tried += 1
     (linkage, poses) = (motion.linkage, motion.poses)
     last = poses[poses.size - 1]

@@ -1,4 +1,3 @@
-import random
 import ./frame { Beam, Frame }
 import ./grid { Line, Square }
 import ./judgment { Judgment }
@@ -31,70 +30,6 @@ pub fn linkage(shape: Str, stones: Str) -> Linkage {
 pub fn judged(plan: Plan, text: Str) -> Judgment {
   Judgment.of(plan, Frame.of(plans.pile_for(plan), beams(text)))
     else panic("it doesn't reach the roof")
-}
-
-// A frame that grows from its stones, with each beam starting from something that's already there.
-pub fn random_frame(seed: Int) -> (List<Line>, List<Square>) {
-  var dice = random.new(u64(seed))
-  stones = grid.squares_named(["B1 F1 J1", "B1 H1", "B1 F2 J3", "C1 E1 G1 I1"][seed % 4])
-  count = 4 + dice.below(8)
-  var lines = List<Line>(), reached = copy stones
-  while lines.size < count {
-    from = reached[dice.below(reached.size)]
-    is_closing = lines.size >= count / 2 and dice.below(200) > 0
-    to = if is_closing { reached[dice.below(reached.size)] } else { grid.squares[dice.below(88)] }
-    line = grid.line_between(from, to) else continue
-    if line.size < 3 or line.size > 7 or lines.any(it => it.covers(from) and it.covers(to)) {
-      continue
-    }
-
-    reached.append(line.squares())
-    lines.push(line)
-  }
-
-  (without_danglers(lines, stones), stones)
-}
-
-// A beam with only one peg makes the verdict too easy.
-fn without_danglers(lines: [Line], stones: [Square]) -> List<Line> {
-  pegged = grid.squares.filter(it => stones.has(it) or lines.count(line => line.covers(it)) > 1)
-  held = lines.filter(line => pegged.count(it => line.covers(it)) > 1)
-  if held.size == lines.size { held } else { without_danglers(held, stones) }
-}
-
-// Two posts and two level plates make a parallelogram, so it can sway. One post stands on a stone.
-// The other's foot is tied to a stone by one beam, or by two end to end, which stay pulled
-// straight. The lower plate is spliced to make it longer, and a beam may stand on its end. The
-// posts come first.
-pub fn swaying_frame(seed: Int) -> (List<Line>, List<Square>) {
-  var dice = random.new(u64(seed))
-  left = dice.below(2)
-  right = left + 1 + dice.below(3) / 2
-  far = right + 4 + dice.below(2)
-  knee = if dice.below(4) == 0 { far } else { right + 2 }
-  (top, middle) = (1 + dice.below(2), 4 + dice.below(2))
-  tip = right + 5 + dice.below(3)
-  ends = [
-    (left, top, left, 7),
-    (right, top, right, 7),
-    (left, top, right + 1 + dice.below(3), top),
-    (left, middle, right + 4, middle),
-    (right + 3, middle, tip, middle),
-    (right, 7, knee, 7),
-    (knee, 7, far, 7),
-    (tip, middle, tip, if dice.below(4) == 0 { middle } else { middle - 2 }),
-  ]
-
-  is_mirrored = dice.below(2) == 0
-  lines = ends.filter_map(((x, y, to_x, to_y)) => {
-    grid.line_between(square_at(x, y, is_mirrored), square_at(to_x, to_y, is_mirrored))
-  })
-
-  (lines, [left, far].map(x => square_at(x, 7, is_mirrored)))
-}
-
-fn square_at(x: Int, y: Int, is_mirrored: Bool) -> Square {
-  Square { x: if is_mirrored { grid.columns - 1 - x } else { x }, y }
 }
 
 pub table solution(plan: Plan) -> Str {

@@ -22,13 +22,17 @@ const grip = 8.5
 
 table arms(stage: Stage) -> Literal {
   :building or :trying or :tried(_, _) => "M -13 -84 L -22 -52 M 13 -84 L 30 -62"
-  :hauling or :raised(:in_doubt) => "M -8 -84 L 30 -72 M 10 -86 L 44 -86"
-  :raised(:standing(_)) => "M -13 -86 L -36 -124 M 13 -86 L 36 -124"
-  :raised(:folding(_)) => "M -13 -86 L -36 -98 L -19 -113 M 13 -86 L 36 -98 L 19 -113"
+  :hauling or :raised(:in_doubt)       => "M -8 -84 L 30 -72 M 10 -86 L 44 -86"
+  :raised(:standing(_))                => "M -13 -86 L -36 -124 M 13 -86 L 36 -124"
+  :raised(:folding(_))                 => "M -13 -86 L -36 -98 L -19 -113 M 13 -86 L 36 -98 L 19 -113"
 }
 
 pub view Neighbors(stage: Stage) {
-  <g aria-hidden="true" class.hauling={stage is :hauling} class.cheering={stage is :raised(:standing(_))}>
+  <g
+    aria-hidden="true"
+    class.hauling={stage is :hauling}
+    class.cheering={stage is :raised(:standing(_))}
+  >
     for neighbor in Neighbor.all {
       <g transform="translate({position(Point { x: neighbor.x, y: feet })}) scale({neighbor.facing()} 1)">
         <ellipse class="shadow" rx="34" ry="7"/>

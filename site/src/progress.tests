@@ -1,5 +1,6 @@
 import random
 import ./helpers { judged, solution }
+import ./shapes
 
 test "the best frame decides the award" {
   var progress = Progress(), awards = List<Award>()
@@ -29,7 +30,7 @@ test "saved beams that break the rules are left out" {
 }
 
 test "any sketch comes back from a save as it was" (seed: u16) {
-  sketch = Sketch.of(helpers.random_frame(seed).0)
+  sketch = Sketch.of(shapes.random_shape(seed).lines)
   var progress = Progress()
   progress.keep_sketch(:stable, sketch)
   loaded = json.decode<Progress>(json.encode(progress))

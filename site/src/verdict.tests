@@ -1,8 +1,10 @@
-import random
 import ./grid { Line, Square }
-import ./helpers { random_frame }
+import ./helpers
 import ./pegs { Peg }
 import ./pose { point_of }
+import ./shapes {
+  Shape, blocked_shapes, jointed_plates, random_shape, rigid_shape, stuck_plates, swaying_shape,
+}
 
 fn name_of(verdict: Verdict) -> Text {
   match verdict {
@@ -105,24 +107,22 @@ test "a frame that very nearly moves stands, until a loose beam is hung on it" {
   expect verdict_on("{shape}, C5 E3", "B1 H1") == "loose"
 }
 
-fn verdict_of(lines: [Line], stones: [Square]) -> Text { name_of(judge(Linkage.of(lines, stones))) }
+fn verdict_of(shape: Shape) -> Text { name_of(judge(shape.linkage())) }
 
-// Short beams that would be pegged to the frame in one square only.
-fn pendulums(lines: [Line], stones: [Square]) -> List<Line> {
-  solid = grid.squares.filter(it => stones.has(it) or lines.any(line => line.covers(it)))
-  grid.squares
-    .filter_map(start => grid.line_between(start, try grid.square_at(start.x + 2, start.y + 2)))
-    .filter(line => solid.count(it => line.covers(it)) == 1)
+fn only_hung_beam_moves(shape: Shape, hung: Line) -> Bool {
+  :loose(motion) = judge(shape.with_lines([hung]).linkage()) else return false
+  count = shape.lines.size
+  List.filled_by(count + 1, beam => motion.moves(beam)) == List.filled(count, false) + [true]
 }
 
 test "every taut frame turns loose when a beam is hung on it" {
   set_time_limit(120s)
   var tried = 0
   for seed in 0..1500 {
-    (lines, stones) = random_frame(seed)
-    if verdict_of(lines, stones) != "taut" { continue }
-    for pendulum in pendulums(lines, stones) {
-      expect verdict_of(lines + [pendulum], stones) == "loose"
+    shape = random_shape(seed)
+    if verdict_of(shape) != "taut" { continue }
+    for pendulum in shape.pendulums() {
+      expect verdict_of(shape.with_lines([pendulum])) == "loose"
       tried += 1
     }
   }
@@ -130,72 +130,12 @@ test "every taut frame turns loose when a beam is hung on it" {
   expect tried > 30
 }
 
-// Each is a plate on three struts. The first is locked, and the others stall.
-const stuck_plates: List<(Text, Text)> = [
-  ("A1 A7, C2 C7, E1 E7, A7 E7", "A1 C2 E1"),
-  ("A3 A1, C4 C2, D5 D1, A2 D5", "A1 C2 D1"),
-  ("C7 C5, E7 E4, G7 G1, C7 G7", "C5 E4 G1"),
-  ("F1 H1, E5 H5, D7 H7, H7 H1", "F1 E5 D7"),
-  ("A7 D4, G7 G4, G1 J4, D4 J4", "A7 G7 G1"),
-  ("C3 G3, F6 H4, I5 I3, G3 I5", "C3 F6 I3"),
-]
-
-// These have a joint in one strut, which any sway would stretch. The page has no proof of that.
-const jointed_plates: List<(Text, Text)> = [
-  ("D4 D2, F5 F2, G6 G4, G4 G2, D2 G2", "D4 F5 G6"),
-  ("B3 D5, C2 F5, B3 D1, D1 G4, G4 J7", "D5 F5 J7"),
-  ("F5 I2, H5 J3, B7 E4, E4 H1, H1 J3", "B7 F5 H5"),
-]
-
-// In each of these, the beams that share a stress could move alone, but the other beams stop them.
-const blocked_frames: List<(Text, Text)> = [
-  ("B3 B1, C5 C1, H4 H1, I5 I1, C1 I1, A2 E2, B3 G3, F2 I5", "B1 E1"),
-  ("J3 J1, I5 I1, D4 D1, C5 C1, C1 I1, G2 K2, E3 J3, C5 F2", "G1 J1"),
-  ("E3 H3, F6 H6, F6 F1, F4 K4, H6 H1, H5 K8, H1 K1, K8 K3, K3 K1", "A1 F1 K1"),
-  ("D3 F1, E5 I1, E2 G4, F4 I4, F3 H1, F1 I1, G3 I3, H4 K1", "A1 F1 K1"),
-]
-
-// Adds two beams that each have one end on the frame, and meet at their other ends. Those go round
-// two different circles, which don't share an arc. So if the frame can't move, then nor can they.
-fn with_pair(
-  lines: [Line],
-  stones: [Square],
-  seed: Int,
-  may_be_straight: Bool = true,
-) -> List<Line> {
-  var dice = random.new(u64(seed))
-  solid = grid.squares.filter(it => stones.has(it) or lines.any(line => line.covers(it)))
-  newest = lines[lines.size - 1].squares()
-  is_straight = dice.below(4) > 0 and may_be_straight
-  for _ in 0..2000 {
-    knee = grid.squares[dice.below(88)]
-    (a, b) = (newest[dice.below(newest.size)], solid[dice.below(solid.size)])
-    first = grid.line_between(a, knee) else continue
-    second = grid.line_between(b, knee) else continue
-    if (first.direction == second.direction) == is_straight
-        and a != b
-        and [first, second].all(line => solid.count(it => line.covers(it)) == 1) {
-      return lines + [first, second]
-    }
-  }
-
-  lines
-}
-
-fn rigid_frame(plates: [(Text, Text)], seed: Int) -> (List<Line>, List<Square>) {
-  (shape, stone_names) = plates[seed % plates.size]
-  stones = grid.squares_named(stone_names)
-  var lines = helpers.lines(shape)
-  for pair in 0..3 { lines = with_pair(lines, stones, 3 * seed + pair) }
-  (lines, stones)
-}
-
 test "every frame that's built so that it can't move stands" {
   set_time_limit(120s)
   var wrong = Map<Text, Int>()
   for seed in 0..180 {
-    (lines, stones) = rigid_frame(stuck_plates, seed)
-    verdict = verdict_of(lines, stones)
+    shape = rigid_shape(stuck_plates, seed)
+    verdict = verdict_of(shape)
     if verdict is not ("braced" | "taut") { wrong.get_or_insert(verdict, 0) += 1 }
   }
 
@@ -206,22 +146,15 @@ test "a frame that stands goes on standing as triangles are added, and only a hu
   set_time_limit(120s)
   var wrong = Map<Text, Int>()
   for seed in 0..80 {
-    (shape, stone_names) = blocked_frames[seed % blocked_frames.size]
-    stones = grid.squares_named(stone_names)
-    var lines = helpers.lines(shape)
+    var shape = blocked_shapes[seed % blocked_shapes.size]
     for pair in 0..3 {
-      lines = with_pair(lines, stones, 3 * seed + pair, may_be_straight: seed % 3 == 0)
-      verdict = judge(Linkage.in_order(lines, stones))
+      shape = shape.with_pair(3 * seed + pair, may_be_straight: seed % 3 == 0)
+      verdict = judge(Linkage.in_order(shape.lines, shape.stones))
       if verdict is not :taut(_) { wrong.get_or_insert(name_of(verdict), 0) += 1 }
     }
 
-    pendulum = pendulums(lines, stones).first() else continue
-    moving = match judge(Linkage.of(lines + [pendulum], stones)) {
-      :loose(motion) => List.filled_by(lines.size + 1, beam => motion.moves(beam))
-      else => []
-    }
-
-    if moving != List.filled(lines.size, false) + [true] {
+    pendulum = shape.pendulums().first() else continue
+    if not only_hung_beam_moves(shape, pendulum) {
       wrong.get_or_insert("not just the hung beam", 0) += 1
     }
   }
@@ -233,8 +166,8 @@ test "no frame that's built so that it can't move is failed, even if there's no 
   set_time_limit(120s)
   var failed = 0
   for seed in 0..60 {
-    (lines, stones) = rigid_frame(jointed_plates, seed)
-    if verdict_of(lines, stones) == "loose" { failed += 1 }
+    shape = rigid_shape(jointed_plates, seed)
+    if verdict_of(shape) == "loose" { failed += 1 }
   }
 
   expect failed == 0
@@ -244,11 +177,9 @@ test "when a beam is hung on a frame that's built so that it can't move, only th
   set_time_limit(120s)
   var tried = 0
   for seed in 0..90 {
-    (lines, stones) = rigid_frame(stuck_plates + jointed_plates, seed)
-    pendulum = pendulums(lines, stones).first() else continue
-    :loose(motion) =
-      judge(Linkage.of(lines + [pendulum], stones)) else panic("the hung beam swings")
-    for beam in 0..=lines.size { expect motion.moves(beam) == (beam == lines.size) }
+    shape = rigid_shape(stuck_plates + jointed_plates, seed)
+    pendulum = shape.pendulums().first() else continue
+    expect only_hung_beam_moves(shape, pendulum)
     tried += 1
   }
 
@@ -260,13 +191,11 @@ test "every frame that's built so that it can sway folds, whatever follows it or
   set_time_limit(120s)
   var wrong = Map<Text, Int>()
   for seed in 0..100 {
-    var (lines, stones) = helpers.swaying_frame(seed)
-    if seed % 3 > 0 {
-      lines = with_pair(lines, stones, seed, may_be_straight: false)
-    }
+    var shape = swaying_shape(seed)
+    if seed % 3 > 0 { shape = shape.with_pair(seed, may_be_straight: false) }
 
-    if seed % 2 > 0 and pendulums(lines, stones).last() is some(hung) { lines.push(hung) }
-    match judge(Linkage.of(lines, stones)) {
+    if seed % 2 > 0 and shape.pendulums().last() is some(hung) { shape.lines.push(hung) }
+    match judge(shape.linkage()) {
       :loose(motion) if motion.moves(0) and motion.moves(1) => {}
       :loose(_) => wrong.get_or_insert("the posts stay still", 0) += 1
       other => wrong.get_or_insert(name_of(other), 0) += 1
@@ -318,13 +247,13 @@ test "every random frame gets a verdict, and no taut one gives to a plain search
   set_time_limit(120s)
   var taut = 0
   for seed in 0..3000 {
-    (lines, stones) = random_frame(seed)
-    linkage = Linkage.of(lines, stones)
+    shape = random_shape(seed)
+    linkage = shape.linkage()
     verdict = judge(linkage)
     expect verdict is not :unsure
     if verdict is :taut(_) {
       expect sway.find(linkage, linkage, :full) is none
-      expect not stresses.is_free(lines.size, linkage.joints)
+      expect not stresses.is_free(shape.lines.size, linkage.joints)
       taut += 1
     }
   }
@@ -335,7 +264,9 @@ test "every random frame gets a verdict, and no taut one gives to a plain search
 fn mirrored(square: Square) -> Square { Square { x: grid.columns - 1 - square.x, y: square.y } }
 
 test "the verdict is the same in a mirror, with the beams laid in the opposite order" {
-  (lines, stones) = random_frame(each(0..400))
-  flipped = lines.filter_map(line => grid.line_between(mirrored(line.start), mirrored(line.end())))
-  expect verdict_of(flipped.reversed(), stones.map(mirrored)) == verdict_of(lines, stones)
+  shape = random_shape(each(0..400))
+  flipped =
+    shape.lines.filter_map(line => grid.line_between(mirrored(line.start), mirrored(line.end())))
+  reflection = Shape { lines: flipped.reversed(), stones: shape.stones.map(mirrored) }
+  expect verdict_of(reflection) == verdict_of(shape)
 }
