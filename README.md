@@ -252,7 +252,7 @@ Everything is in site/src.
 
 | | |
 |-|-|
-| Words and beams | words, grid, frame, pegs, plans, piles, chalk, spelling, progress |
+| Words and beams | words, grid, frame, pegs, plans, piles, marking, spelling, progress |
 | The sketch and its hints | sketch, hints, lookahead, crossword |
 | The verdict | judgment, trial, verdict |
 | Proving that it stands | bracing, welding, locking, stalling, equations, quadratics |

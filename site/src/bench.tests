@@ -9,7 +9,7 @@ test "a beam takes only its new letters from the pile, and gives them back when 
   steps.lay(tab, "DOORS D1 H5")
   expect drawn(tab) == "BOARDSTRAWBEAMSDOORS" and pile(tab) == "EHILNST"
   expect tab.texts(css(".left, .used")) == ["7 of 23 left", "16 letters"]
-  expect tab.value("Word") == "" and tab.count(css(".chalk")) == 0
+  expect tab.value("Word") == "" and tab.count(css(".marked")) == 0
 
   tab.click("Take down BOARD D5 D1")
   expect drawn(tab) == "STRAWBEAMSDOORS" and pile(tab) == "AEHILNORST"
@@ -20,7 +20,7 @@ test "tiles spell around the letters that are already on the line" {
   mark(tab, "D5 H1")
   expect tab.attribute(css("#word"), "placeholder") == "B···W"
   for letter in ["E", "N"] { tab.click(css(".tile:not(:disabled)", text: letter)) }
-  expect tab.texts(css(".chalk text")).join("") == "BENW"
+  expect tab.texts(css(".marked text")).join("") == "BENW"
   expect tab.texts(css(".picked")) == ["E", "N"]
   tab.click("Take back a letter")
   expect tab.value("Word") == "BE"
@@ -100,7 +100,7 @@ test "a word that's typed before its line waits for it, but isn't carried to ano
   tab.press("enter")
   expect guidance(tab) == "Mark a line on the grid first."
   mark(tab, "H1 D5")
-  expect tab.texts(css(".chalk text")).join("") == "BELOW"
+  expect tab.texts(css(".marked text")).join("") == "BELOW"
   mark(tab, "A1")
   expect tab.value("Word") == "" and guidance(tab) == "Now pick the beam's other end."
 }

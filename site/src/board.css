@@ -9,9 +9,9 @@
 .start { fill: #fff4; stroke: var(--chalk); stroke-width: 7 }
 .stop { fill: #fff3; stroke: var(--chalk); stroke-width: 4 }
 
-.chalk rect { fill: #ffffffe6; stroke: var(--chalk); stroke-width: 4; stroke-dasharray: 14 8 }
-.chalk path { stroke: var(--chalk); stroke-width: 4; stroke-linecap: round }
-.chalk text { fill: var(--chalk) }
-.chalk .given { fill: var(--wood-edge) }
-.chalk .clash { fill: #d21f10; text-decoration: line-through }
+.marked rect { fill: #ffffffe6; stroke: var(--chalk); stroke-width: 4; stroke-dasharray: 14 8 }
+.marked path { stroke: var(--chalk); stroke-width: 4; stroke-linecap: round }
+.marked text { fill: var(--chalk) }
+.marked .given { fill: var(--wood-edge) }
+.marked .clash { fill: #d21f10; text-decoration: line-through }
 .refused rect { stroke: #d21f10 }

@@ -1,9 +1,9 @@
 // The grid that lines are marked on, by mouse, finger or keyboard.
 import browser
-import ./chalk
 import ./draft { Draft }
 import ./drawing { along, reach, to_square, unit }
 import ./grid { Line, Square, columns, rows }
+import ./marking
 import ./yard
 
 pub view GridLines() {
@@ -68,7 +68,7 @@ pub view Board() {
     match draft.mark {
       :clear => {}
       :started(from) => <Start from={from}/>
-      :drawn(_, line) => <ChalkLine line={line}/>
+      :drawn(_, line) => <MarkedLine line={line}/>
     }
     <rect
       class="cursor"
@@ -105,7 +105,7 @@ pub view Board() {
 
 view Start(from: Square) {
   <circle class="start" r="42" transform={to_square(from)}/>
-  for end in chalk.ends_from(from) key end.name() {
+  for end in marking.ends_from(from) key end.name() {
     <circle
       class="stop"
       r={if yard.laid.covers(end) { 36 } else { 11 }}
@@ -114,8 +114,8 @@ view Start(from: Square) {
   }
 }
 
-view ChalkLine(line: Line) {
-  <g class="chalk" class.refused={draft.is_line_refused}>
+view MarkedLine(line: Line) {
+  <g class="marked" class.refused={draft.is_line_refused}>
     <rect
       x={-reach(line)}
       y="-33"

@@ -76,7 +76,7 @@ test "a pinch leaves a line's first end, and a tap still finishes the line" {
 
 // All that shows of the beam that's being marked and spelled.
 fn draft_in(tab: BrowserTab) -> List<Text?> {
-  marks = [".start", ".chalk rect"].map(mark => {
+  marks = [".start", ".marked rect"].map(mark => {
     if tab.count(css(mark)) == 0 { none } else { tab.attribute(css(mark), "transform") }
   })
 
@@ -141,7 +141,7 @@ test "the cursor stops at the edge, and says what's in its square" {
 test "Escape rubs out the line" {
   tab = open_tab("/")
   mark(tab, "A1 C3")
-  expect tab.count(css(".chalk")) == 1
+  expect tab.count(css(".marked")) == 1
   tab.press("escape")
-  expect tab.count(css(".chalk")) == 0
+  expect tab.count(css(".marked")) == 0
 }

@@ -1,7 +1,7 @@
 // The beam that's being marked out and spelled, until it's laid or its line is kept.
-import ./chalk { Chalk }
 import ./frame { Beam }
 import ./grid { Line, Square }
+import ./marking { Mark }
 import ./spelling
 import ./yard
 
@@ -9,7 +9,7 @@ import ./yard
 type Request = trade_back | keep | add_tile | lay
 
 // A refusal stands until the word is changed, a line is begun or something else is asked.
-pub type Draft { mark: Chalk, typed: Text, refused: Request? }
+pub type Draft { mark: Mark, typed: Text, refused: Request? }
 
 const blank = Draft { mark: :clear, typed: "", refused: none }
 
@@ -61,7 +61,7 @@ pub fn rub_out() { @current = blank }
 pub fn press(square: Square) { mark_afresh(@mark.pressed(square)) }
 pub fn mark_along(kept: Line) { mark_afresh(:drawn(kept.start, kept)) }
 
-fn mark_afresh(next: Chalk) {
+fn mark_afresh(next: Mark) {
   // A word that was typed before there was any line waits for the line that's coming.
   spell(if @line is none { @typed } else { "" })
   @current.mark = next

@@ -28,7 +28,7 @@ pub fn linkage(shape: Str, stones: Str) -> Linkage {
 }
 
 pub fn judged(plan: Plan, text: Str) -> Judgment {
-  Judgment.of(plan, Frame.of(plans.pile_for(plan), beams(text)))
+  Judgment.of(plan, Frame.of(plans.letters_for(plan), beams(text)))
     else panic("it doesn't reach the roof")
 }
 

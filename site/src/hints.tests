@@ -2,7 +2,7 @@ import ./helpers { beam, beams, line, lines }
 import ./plans { Plan }
 
 fn asked(open_lines: Str, marked: Str) -> Question {
-  frame = Frame.of(plans.pile_for(:woodshed), Plan.woodshed.head_start())
+  frame = Frame.of(plans.letters_for(:woodshed), Plan.woodshed.head_start())
   Question { frame, open_lines: lines(open_lines), line: line(marked) }
 }
 

@@ -87,7 +87,7 @@ test "hints that are taken in any order finish every building, within a few step
   var dice = random.new(1)
   for _ in 0..5 {
     var open_lines = helpers.beams(helpers.solution(plan)).map(beam => beam.line)
-    var frame = Frame(plans.pile_for(plan))
+    var frame = Frame(plans.letters_for(plan))
     dice.shuffle(edit open_lines)
     for index, along in open_lines {
       var search = Search.of(Question { frame, open_lines: open_lines[index..], line: along })
@@ -101,19 +101,19 @@ test "hints that are taken in any order finish every building, within a few step
 }
 
 test "a sketch that needs more letters than the pile has is settled at once" {
-  frame = Frame(plans.pile_for(:hen_coop))
+  frame = Frame(plans.letters_for(:hen_coop))
   search = Search.of(Question { frame, open_lines: lines("A8 F8, A7 F7"), line: line("A6 E6") })
   expect search.is_settled() and search.advice() is :cannot_finish
 }
 
 test "a sketch can take the very last letter" {
-  frame = Frame(plans.pile_for(:hen_coop))
+  frame = Frame(plans.letters_for(:hen_coop))
   question = Question { frame, open_lines: lines("A8 F8, A7 F7"), line: line("A6 D6") }
   expect offered(settled(question)).size == 6
 }
 
 test "many words fit a line, though few or none leave a way to finish" {
-  shed = Frame.of(plans.pile_for(:woodshed), Plan.woodshed.head_start())
+  shed = Frame.of(plans.letters_for(:woodshed), Plan.woodshed.head_start())
   expect spelling.fitting_words(shed, line("D1 H5")).size == 13
   expect offered(settled(Question {
     frame: shed,
@@ -121,7 +121,7 @@ test "many words fit a line, though few or none leave a way to finish" {
     line: line("D1 H5"),
   })) == ["DOTES"]
 
-  bridge = Frame.of(plans.pile_for(:bridge), helpers.beams("BOARD B5 F5"))
+  bridge = Frame.of(plans.letters_for(:bridge), helpers.beams("BOARD B5 F5"))
   open_lines = lines("D5 J5, H5 K2, I6 I4, A2 D5")
   expect spelling.fitting_words(bridge, line("A2 D5")).size == 24
   expect settled(Question { frame: bridge, open_lines, line: line("A2 D5") }) is :cannot_finish

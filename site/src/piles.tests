@@ -25,7 +25,7 @@ test "a trade swaps one tile, keeps the pile in order, and marks one tile" {
 }
 
 test "every pile is brought in order, in capitals, with no tile marked" {
-  pile = Pile(plans.pile_for(each(Plan.all)))
+  pile = Pile(plans.letters_for(each(Plan.all)))
   expect pile.letters.bytes == pile.letters.bytes.sorted() and new_places(pile).is_empty()
   expect pile.letters.bytes.all(letter => letter is 'A'..='Z')
 }

@@ -16,7 +16,8 @@ pub table Plan | title: Str       | par: Int | stone_names: Str | roof_names: St
   great_barn   | "Great Barn"     | 27       | "A1 F1 K1"       | "A4 C7 F8 I7 K4" | "A1 A4 C7 F8 I7 K4 K1"
 }
 
-pub table pile_for(plan: Plan) -> Str {
+// The letters that the neighbors bring, before any trade.
+pub table letters_for(plan: Plan) -> Str {
   :woodshed   => "AAABDEEHILMNOOORRRSSTTW"
   :hen_coop   => "ACDEEFILNOOPRSTU"
   :goat_shed  => "AABCDEEEGHILMNOPRSSTUV"

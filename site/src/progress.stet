@@ -16,9 +16,9 @@ pub type Progress {
   trades: Map<Text, Text> = Map(),
 }
   claim every method except [record] { identical(@best, old @best) }
-  claim every method except [keep, keep_pile] { identical(@beams, old @beams) }
-  claim every method except [keep_sketch] { identical(@sketches, old @sketches) }
-  claim every method except [keep_pile] { identical(@trades, old @trades) }
+  claim every method except [save_beams, save_pile] { identical(@beams, old @beams) }
+  claim every method except [save_sketch] { identical(@sketches, old @sketches) }
+  claim every method except [save_pile] { identical(@trades, old @trades) }
 
 pub Progress is Json
 
@@ -33,15 +33,15 @@ pub fn Progress.new() -> Progress {
 // Saved beams are laid afresh, so even a save that was edited by hand can't break the rules.
 pub fn Progress.frame_for(self, plan: Plan) -> Frame {
   claim result.pile == @pile_for(plan).letters
-  claim result.pile.size == plans.pile_for(plan).size
-  claim if not @trades.has(plan.name) { result.pile == plans.pile_for(plan) }
+  claim result.pile.size == plans.letters_for(plan).size
+  claim if not @trades.has(plan.name) { result.pile == plans.letters_for(plan) }
 
   letters = @pile_for(plan).letters
   saved = @beams.get(plan.name) else return Frame.of(letters, plan.head_start())
   Frame.of(letters, saved.filter_map(text => Beam.from_text(text)))
 }
 
-pub fn Progress.keep(edit self, plan: Plan, beams: [Beam]) {
+pub fn Progress.save_beams(edit self, plan: Plan, beams: [Beam]) {
   claim every other: Text {
     other == plan.name or @beams.get(other) == (old @beams).get(other)
   }
@@ -52,15 +52,15 @@ pub fn Progress.keep(edit self, plan: Plan, beams: [Beam]) {
 spec fn Progress.has_trade(self, plan: Plan, trade: Trade) -> Bool {
   @trades.get(plan.name) is some(saved)
     and saved.bytes == [trade.given, trade.got]
-    and plans.pile_for(plan).bytes.has(trade.given)
+    and plans.letters_for(plan).bytes.has(trade.given)
 }
 
 // A saved trade is made afresh too, and is left out if the rules refuse it.
 pub fn Progress.pile_for(self, plan: Plan) -> Pile {
-  claim result.brought == plans.pile_for(plan)
+  claim result.brought == plans.letters_for(plan)
   claim every trade: Trade { (result.trade == trade) == @has_trade(plan, trade) }
 
-  var pile = Pile(plans.pile_for(plan))
+  var pile = Pile(plans.letters_for(plan))
   saved = @trades.get(plan.name) else return pile
   [given, got] = saved.bytes else return pile
   (some(tile), some(letter)) = (Capital.of(given), Capital.of(got)) else return pile
@@ -70,8 +70,8 @@ pub fn Progress.pile_for(self, plan: Plan) -> Pile {
 }
 
 // Does nothing if a beam needs a tile that would go, as when another tab has only just laid it.
-pub fn Progress.keep_pile(edit self, plan: Plan, pile: Pile) {
-  require pile.brought == plans.pile_for(plan)
+pub fn Progress.save_pile(edit self, plan: Plan, pile: Pile) {
+  require pile.brought == plans.letters_for(plan)
   claim if old @frame_for(plan).can_be_spelled_from(pile.letters) {
     every trade: Trade { @has_trade(plan, trade) == (pile.trade == trade) }
   } else {
@@ -88,7 +88,7 @@ pub fn Progress.keep_pile(edit self, plan: Plan, pile: Pile) {
   if not frame.can_be_spelled_from(pile.letters) { return }
 
   // A saved beam that's left out for want of a letter mustn't turn up along with the new tile.
-  @keep(plan, frame.beams)
+  @save_beams(plan, frame.beams)
   if pile.trade is some(trade) {
     @trades[plan.name] = Text.of([trade.given, trade.got])
   } else {
@@ -101,7 +101,7 @@ pub fn Progress.sketch_for(self, plan: Plan) -> Sketch {
   Sketch.of(saved.filter_map(name => grid.line_named(name)))
 }
 
-pub fn Progress.keep_sketch(edit self, plan: Plan, sketch: Sketch) {
+pub fn Progress.save_sketch(edit self, plan: Plan, sketch: Sketch) {
   @sketches[plan.name] = sketch.lines.map(line => line.name())
 }
 

@@ -32,7 +32,7 @@ test "saved beams that break the rules are left out" {
 test "any sketch comes back from a save as it was" (seed: u16) {
   sketch = Sketch.of(shapes.random_shape(seed).lines)
   var progress = Progress()
-  progress.keep_sketch(:stable, sketch)
+  progress.save_sketch(:stable, sketch)
   loaded = json.decode<Progress>(json.encode(progress))
   expect loaded.sketch_for(:stable) == sketch and loaded.sketch_for(:woodshed).lines.is_empty()
 }
@@ -46,14 +46,14 @@ test "saved lines that break the rules are left out" {
 fn trade(edit progress: Progress, plan: Plan, given: Capital, got: Capital) {
   var pile = progress.pile_for(plan)
   pile.make_trade(given, got, progress.frame_for(plan))
-  progress.keep_pile(plan, pile)
+  progress.save_pile(plan, pile)
 }
 
 test "any trade comes back from a save, and trading to and fro leaves every beam" (seed: u16) {
   var dice = random.new(seed), progress = Progress()
   plan = Plan.all[dice.below(Plan.all.size)]
   beams = helpers.beams(solution(plan))
-  progress.keep(plan, beams)
+  progress.save_beams(plan, beams)
   frame = progress.frame_for(plan)
   spare = frame.pile.bytes.filter(letter => frame.left(letter) > 0)
   given = Capital(spare[dice.below(spare.size)])
@@ -65,7 +65,7 @@ test "any trade comes back from a save, and trading to and fro leaves every beam
   expect loaded.frame_for(plan).pile.bytes == "{before}{after}{Char(got)}".bytes.sorted()
   expect loaded.frame_for(plan).beams == beams
 
-  loaded.keep_pile(plan, Pile(plans.pile_for(plan)))
+  loaded.save_pile(plan, Pile(plans.letters_for(plan)))
   expect loaded.frame_for(plan) == frame
 }
 

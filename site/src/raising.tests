@@ -177,9 +177,9 @@ test "a frame can't be raised until it reaches every roof point" {
 test "nothing can be laid while the neighbors haul" {
   tab = open_tab("/")
   steps.mark(tab, "A1 C3")
-  expect tab.count(css("#grid, #word, .chalk")) == 3
+  expect tab.count(css("#grid, #word, .marked")) == 3
   tab.click("Raise the frame")
-  expect tab.is_visible("Heave! Heave! Heave!") and tab.count(css("#grid, #word, .chalk")) == 0
+  expect tab.is_visible("Heave! Heave! Heave!") and tab.count(css("#grid, #word, .marked")) == 0
 }
 
 test "with reduced motion, the end of the fold is shown without the fall" {

@@ -44,13 +44,13 @@ pub fn settle(linkage: Linkage, take guess: Pose, demand: Demand) -> Pose? {
 // A bold step goes straight where the beams have to swing round, so it can look worse than it is.
 // It gets two timid steps to tidy up, before it's turned down.
 fn improve(linkage: Linkage, from: Fit, demand: Demand, damping: F64) -> Fit? {
-  var trial = from
+  var candidate = from
   for each_damping in [damping, max(damping, 1e-6), max(damping, 1e-6)] {
-    change = least_squares.step(trial.conditions, 3 * trial.pose.size, each_damping)
-    trial = measure(linkage, changed(trial.pose, change), demand)
+    change = least_squares.step(candidate.conditions, 3 * candidate.pose.size, each_damping)
+    candidate = measure(linkage, changed(candidate.pose, change), demand)
 
     // A step that's too timid to make any difference has to pass, so that the next one is bolder.
-    if trial.strain < from.strain * 1.001 { return trial }
+    if candidate.strain < from.strain * 1.001 { return candidate }
   }
 
   none

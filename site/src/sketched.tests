@@ -9,7 +9,7 @@ test "a kept line takes no letters, is hidden by its beam, and shows again when 
   expect chalked(tab) == "F5 H3" and kept(tab) == "F5 H3"
   expect tab.count(css(".sketched rect[transform='translate(600.0 400.0) rotate(45)']")) == 1
   expect tab.texts(css(".left, .kept")) == ["10 of 23 left", "1 of 12 lines"]
-  expect tab.count(css(".chalk")) == 0 and tab.is_focused(css("#grid"))
+  expect tab.count(css(".marked")) == 0 and tab.is_focused(css("#grid"))
   expect tab.texts(css(".spoken")) == ["H3, letter R, chalk"]
 
   steps.lay(tab, "AIR F5 H3")

@@ -1,4 +1,4 @@
-// Help with spelling a word along a chalk line.
+// Help with spelling a word along the marked line.
 import ./frame { Beam, Frame }
 import ./grid { Line }
 import ./words
@@ -53,8 +53,8 @@ pub fn objection(frame: Frame, line: Line, word: Str) -> Text? {
     return "The line has {line.size} squares, and {word} has {word.size.with_noun("letter", "letters")}."
   }
 
-  var trial = copy frame
-  trial.lay(Beam { word, line }) catch refusal {
+  var changed = copy frame
+  changed.lay(Beam { word, line }) catch refusal {
     return match refusal {
       :not_a_word => "{word} isn't in the neighbors' word list."
       :clash =>

@@ -87,7 +87,7 @@ test "he gives up after two seconds, and a word can be typed while he thinks" {
   wait(1s)
   tab.type("Word", "bar")
   wait(900ms)
-  expect heard(tab) == [thinking] and tab.texts(css(".chalk text")).join("") == "BAR"
+  expect heard(tab) == [thinking] and tab.texts(css(".marked text")).join("") == "BAR"
   wait(200ms)
   expect heard(tab) == ["“I'm not sure. I haven't found a way to finish.”"]
 }

@@ -14,7 +14,7 @@ const slider = "Wind the fold back and forth"
 
 fn open_on(plan: Plan, beams: [Beam]) -> BrowserTab {
   var saved = Progress()
-  saved.keep(plan, beams)
+  saved.save_beams(plan, beams)
   tab = open_tab("/")
   tab.store(:local, "barn-of-words", json.encode(saved))
   tab.click(plan.title)
@@ -64,7 +64,7 @@ test "every building that lacks a beam folds with its pegs together and its beam
     solution = helpers.beams(helpers.solution(plan))
     for missing in solution {
       beams = solution.filter(beam => beam != missing)
-      if not plan.is_reached_by(Frame.of(plans.pile_for(plan), beams)) { continue }
+      if not plan.is_reached_by(Frame.of(plans.letters_for(plan), beams)) { continue }
       tab = open_on(plan, beams)
       expect steps.raise(tab) == "It folds!"
       last = tab.attribute(slider, "max")?.to_int() else panic("the slider has no end")

@@ -145,7 +145,7 @@ test "a tile can be traded, and traded back, by keyboard alone" {
   mark(tab, "C1 F4")
   tab.press_in("Trade a tile", "enter")
   tab.press("escape")
-  expect tab.count(css(".chalk")) == 1 and tab.is_focused("Trade a tile")
+  expect tab.count(css(".marked")) == 1 and tab.is_focused("Trade a tile")
 
   for key in ["enter", "u", "tab", "a", "right", "enter"] { tab.press(key) }
   expect tab.is_visible("Traded U for B") and tab.is_focused("Trade back")

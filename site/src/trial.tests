@@ -3,7 +3,7 @@ import ./helpers
 import ./judgment { Judgment }
 
 fn tried(plan: Plan, beams: [frame.Beam], open_lines: [Line]) -> Trial {
-  Trial.of(plan, Frame.of(plans.pile_for(plan), beams), open_lines)
+  Trial.of(plan, Frame.of(plans.letters_for(plan), beams), open_lines)
 }
 
 test "open lines are pegged to beams, to each other and to stones" {
@@ -26,7 +26,7 @@ test "a frame gets its trial's verdict and letters, in whatever order it's spell
       laid = dice.below(beams.size)
       trial = tried(plan, beams[..laid], beams[laid..].map(beam => beam.line))
       dice.shuffle(edit beams[laid..])
-      judgment = Judgment.of(plan, Frame.of(plans.pile_for(plan), beams)) else continue
+      judgment = Judgment.of(plan, Frame.of(plans.letters_for(plan), beams)) else continue
       expect trial.verdict == judgment.verdict and trial.letters() == judgment.frame.letters_used()
       if judgment.stands() { held += 1 } else { folded += 1 }
     }

@@ -13,13 +13,17 @@ import ./stalling
 import ./stresses { Stress, Stresses }
 
 // A part, and the pegs that it was tested with.
-pub data Trial { part: Part, joints: List<Peg> }
+pub data PeggedPart { part: Part, joints: List<Peg> }
 
-pub type Welded { pub readonly laid: Linkage, pub readonly joints: List<Peg>, stuck: List<Trial> }
+pub type Welded {
+  pub readonly laid: Linkage,
+  pub readonly joints: List<Peg>,
+  stuck: List<PeggedPart>,
+}
   claim every peg in @joints { is_sound(peg, @laid, @stuck) }
   // Each part is stuck by its own pegs and by earlier welds, with no help from the other beams.
-  claim every i, trial in @stuck {
-    is_fair(trial, @laid, @stuck[..i]) and is_stuck(@laid.lines.size, trial.joints)
+  claim every i, pegged in @stuck {
+    is_fair(pegged, @laid, @stuck[..i]) and is_stuck(@laid.lines.size, pegged.joints)
   }
 
 spec fn is_stuck(beam_count: Int, joints: [Peg]) -> Bool {
@@ -28,18 +32,18 @@ spec fn is_stuck(beam_count: Int, joints: [Peg]) -> Bool {
 }
 
 // The peg is one of the frame's own, or else it holds a stuck part to its base.
-spec fn is_sound(peg: Peg, laid: Linkage, stuck: [Trial]) -> Bool {
-  laid.joints.has(peg) or any trial in stuck {
-    trial.part.beams.has(peg.beam) and peg.other == trial.part.base
+spec fn is_sound(peg: Peg, laid: Linkage, stuck: [PeggedPart]) -> Bool {
+  laid.joints.has(peg) or any pegged in stuck {
+    pegged.part.beams.has(peg.beam) and peg.other == pegged.part.base
   }
 }
 
 // Any peg in one of the part's beams is sound, and joins it to another of them or to their base.
-spec fn is_fair(trial: Trial, laid: Linkage, earlier: [Trial]) -> Bool {
-  every peg in trial.joints {
-    if trial.part.beams.has(peg.beam)
-        or (peg.other is some(other) and trial.part.beams.has(other)) {
-      is_sound(peg, laid, earlier) and trial.part.has(peg.beam) and trial.part.has(peg.other)
+spec fn is_fair(pegged: PeggedPart, laid: Linkage, earlier: [PeggedPart]) -> Bool {
+  every peg in pegged.joints {
+    if pegged.part.beams.has(peg.beam)
+        or (peg.other is some(other) and pegged.part.beams.has(other)) {
+      is_sound(peg, laid, earlier) and pegged.part.has(peg.beam) and pegged.part.has(peg.other)
     }
   }
 }
@@ -61,13 +65,13 @@ pub fn Welded.linkage(self) -> Linkage { Linkage { lines: @laid.lines, joints: @
 fn Welded.weld(edit self, part: Part) -> Bool {
   claim @laid == old @laid
 
-  trial = Trial { part, joints: part.alone(@linkage()) }
+  pegged = PeggedPart { part, joints: part.alone(@linkage()) }
   count = @laid.lines.size
-  is_locked = locking.is_locked(count, trial.joints) catch _ { false }
-  if not (is_locked or stalling.stalls(count, trial.joints)) { return false }
+  is_locked = locking.is_locked(count, pegged.joints) catch _ { false }
+  if not (is_locked or stalling.stalls(count, pegged.joints)) { return false }
 
   @joints.append(part.welds(@laid))
-  @stuck.push(trial)
+  @stuck.push(pegged)
   true
 }
 

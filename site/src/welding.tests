@@ -1,7 +1,7 @@
 import ./helpers
 
 fn stuck_in(shape: Str, stones: Str) -> List<Part> {
-  Welded.of(helpers.linkage(shape, stones)).stuck.map(trial => trial.part)
+  Welded.of(helpers.linkage(shape, stones)).stuck.map(pegged => pegged.part)
 }
 
 test "nothing is welded in a frame that's braced, or plainly loose" {

@@ -112,13 +112,13 @@ fn save(changed: Work, take steps: History<Work>) {
   (current, before) = (@plan, @work)
   @trails[current] = Trail { history: steps, work: changed }
   @saved.change(it => {
-    if changed.beams != before.beams { it.keep(current, changed.beams) }
-    if changed.sketch != before.sketch { it.keep_sketch(current, changed.sketch) }
-    if changed.pile != before.pile { it.keep_pile(current, changed.pile) }
+    if changed.beams != before.beams { it.save_beams(current, changed.beams) }
+    if changed.sketch != before.sketch { it.save_sketch(current, changed.sketch) }
+    if changed.pile != before.pile { it.save_pile(current, changed.pile) }
   })
 }
 
-// A chalk line or a verdict belongs to one frame, and goes when another takes its place.
+// A marked line or a verdict belongs to one frame, and goes when another takes its place.
 fn start_afresh() {
   raising.back_to_work()
   draft.rub_out()

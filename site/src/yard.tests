@@ -152,8 +152,8 @@ test "every change can be undone and redone, until another tab changes that same
   for building in buildings {
     beams = helpers.beams(helpers.solution(building))
     lines = [beams[0].line] + helpers.lines("A8 C8, A7 C7")
-    start.keep(building, beams)
-    start.keep_sketch(building, Sketch.of(lines))
+    start.save_beams(building, beams)
+    start.save_sketch(building, Sketch.of(lines))
     now = Look {
       words: beams.map(beam => beam.word).join(""),
       lines: lines.map(line => line.name()),

@@ -1,6 +1,6 @@
 import ./helpers { line, square }
 
-fn from_corner() -> Chalk { Chalk.clear.pressed(square("A1")) }
+fn from_corner() -> Mark { Mark.clear.pressed(square("A1")) }
 
 test "two presses draw a line, and a third starts another" {
   drawn = from_corner().pressed(square("D4"))
