@@ -261,7 +261,7 @@ Everything is in site/src.
 | Checking the fall | motion, transform |
 | The page's state | yard, draft, raising, stages |
 | The picture | scene, board, timber, sketched, pointing, neighbors, finished, scenery, drawing |
-| The controls | app, plan_tabs, bench, trading, suggestions, outcome, help |
+| The controls | app, plan_tabs, bench, trading, suggestions, sketch_list, beam_list, undoing, outcome, help |
 
 The page uses Stet's look, icons, tabs, dialog, tooltips, shortcuts and extra/undo. It leaves out the
 combobox, since hints should come only when asked for, and work on a phone without its keyboard. For

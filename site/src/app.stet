@@ -2,6 +2,7 @@ import icons { Icon }
 import widgets/shortcuts { Command }
 import widgets/tabs
 import widgets/tooltips
+import ./beam_list { BeamList }
 import ./bench { Bench }
 import ./draft
 import ./help { Help }
@@ -11,6 +12,7 @@ import ./plan_tabs { PlanTabs }
 import ./plans
 import ./raising
 import ./scene { Scene }
+import ./sketch_list { SketchList }
 import ./trial { Trial }
 import ./verdict
 import ./yard
@@ -70,7 +72,11 @@ view Sidebar() {
       <h2>"The {yard.plan.title}"</h2>
       if raising.is_building { <p>{plans.advice_for(yard.plan)}</p> }
     </hgroup>
-    if raising.is_building { <Bench/> }
+    if raising.is_building {
+      <Bench/>
+      <SketchList/>
+      <BeamList/>
+    }
     <Outcome/>
   </aside>
 }

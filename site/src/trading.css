@@ -1,3 +1,7 @@
+h3 { gap: 0.5rem; white-space: nowrap }
+h3 .deal { flex: 1; align-self: center; line-height: 0.95; white-space: normal; text-align: right; color: var(--leaf) }
+h3 button { margin-right: 0; padding-inline: 0.45rem; scroll-margin-bottom: var(--foot-clearance) }
+
 .trade { width: 27rem; background: var(--paper); color: var(--ink) }
 h2 { font-size: 1.5rem; color: var(--barn-red) }
 fieldset { padding: 0; border: 0 }

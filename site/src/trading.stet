@@ -1,12 +1,45 @@
-// Choosing a tile to give a neighbor, and a letter to get for it.
+// Trading a tile with a neighbor: the button, and choosing a tile to give and a letter to get.
 import icons { Icon }
 import widgets/dialog
+import ./draft
 import ./piles { Capital }
 import ./yard
 
 const alphabet: List<Capital> = List.filled_by(26, index => Capital('A' + index))
 
-pub view TradeDialog(on.close) {
+// The trade shares the pile's heading, since a phone has no room for another row.
+pub view TradeHeading(children: view()) {
+  var is_trading = false
+
+  // Another tab may make the trade first, or go to another building.
+  task close_when_outdated {
+    restart on yard.pile
+
+    @is_trading = false
+  }
+
+  fn trade_or_trade_back() {
+    if yard.pile.trade is none { @is_trading = true } else { draft.trade_back() }
+  }
+
+  <h3>
+    children()
+    if yard.pile.trade is some(trade) {
+      <small class="deal">"Traded {Char(trade.given)} for {Char(trade.got)}"</small>
+    }
+    // It's one button for both, so that it keeps the focus.
+    <button class="small" on.click={trade_or_trade_back()}>
+      if yard.pile.trade is none {
+        <Icon name={icons.arrow_left_right}/>"Trade a tile"
+      } else {
+        "Trade back"
+      }
+    </button>
+  </h3>
+  if @is_trading { <TradeDialog on.close={@is_trading = false}/> }
+}
+
+view TradeDialog(on.close) {
   var given: Capital? = none
   var got: Capital? = none
   var was_tried = false
