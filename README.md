@@ -42,7 +42,7 @@ Build from the stones up to every star, so that no beam can move. The page also 
 points.
 
 1. Mark a line by dragging on the grid, or by picking its two ends. The arrow keys and Enter work too.
-2. Type a word or pick tiles, and lay the beam. If you can't think of one, ask a neighbor for a word.
+2. Type a word or pick tiles, and lay the beam. If you can't think of one, ask a neighbor for a hint.
 3. When there's a beam on every star, raise the frame. If anything can move, it folds, and you can
    wind the fold back and forth to see where a brace should go. If it stands on few enough letters, it
    wins a blue ribbon.
@@ -56,7 +56,7 @@ If you're a letter short, press "Trade a tile", and choose a tile to give and a 
 
 ## The rules
 
-The rules in bold must always hold, whatever else is changed.
+Of these rules, the ones in bold must always hold, whatever else is changed.
 
 ### Beams
 
@@ -78,7 +78,7 @@ straight between two stones are stuck, because their joint can't sag unless they
 *taut* if it isn't braced, but would be if its stuck parts were solid. A part that can really move is
 *loose*.
 
-- A braced or taut frame stands, and a frame with a loose part folds. **A frame or sketch that can't
+- A braced or taut frame stands. One with a loose part fails, and folds. **A frame or sketch that can't
   move is never shown to fold, and one that can move never stands.**
 - A frame that the page can neither prove to stand nor find a motion for is "too close to call". It
   doesn't fail, it isn't recorded as raised, and the player is asked for another brace.
@@ -98,7 +98,7 @@ straight between two stones are stuck, because their joint can't sag unless they
   whether or not they reach the stars. It doesn't ask whether there are words for them. **If you spell
   just those lines, in any order, the frame gets the trial's verdict, on the letters that it stated.**
 - The parts that moved stay marked until a beam or an open line changes, or something else is tried or
-  raised. After a raising, only the beams count.
+  raised. If they moved in a raising and not a trial, a change to the sketch leaves them marked.
 - **A hint never leads to a dead end, and a neighbor never calls something impossible on a guess.** While
   lines are open, he offers up to six words for the marked line, after each of which every line that's
   still open can be spelled. After two seconds he offers what he has found, or says that he isn't sure.
@@ -262,6 +262,10 @@ Everything is in site/src.
 | The page's state | yard, draft, raising, stages |
 | The picture | scene, board, timber, sketched, pointing, neighbors, finished, scenery, drawing |
 | The controls | app, plan_tabs, bench, trading, suggestions, sketch_list, beam_list, undoing, outcome, help |
+
+A file's tests are beside it, and phone.tests checks the layout on a phone. The tests share helpers.tests
+for writing beams and lines, shapes.tests for generated frames, and steps.tests and fingers.tests for
+what a player does.
 
 The page uses Stet's look, icons, tabs, dialog, tooltips, shortcuts and extra/undo. It leaves out the
 combobox, since hints should come only when asked for, and work on a phone without its keyboard. For

@@ -30,11 +30,11 @@ data Objection { to: Request, reason: Text }
 
 // These follow the frame, the sketch and the pile, so each goes as soon as its cause does.
 live objections = Request.all
-  .filter(request => request == @current.refused or (request == :lay and @is_ready_to_lay))
+  .filter(request => request == @current.refused or (request == :lay and @is_word_checked))
   .filter_map(request => Objection { to: request, reason: try reason_against(request) })
 
 // A word that fills its line is checked without being asked, unless just the line is wanted.
-live is_ready_to_lay = @line is some(line) and @word.size >= line.size and @current.refused != :keep
+live is_word_checked = @line is some(line) and @word.size >= line.size and @current.refused != :keep
 
 pub live objection: Text? = @objections.first()?.reason
 pub live is_line_refused = @objections.any(it => it.to != :trade_back)
